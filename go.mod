@@ -1,0 +1,3 @@
+module breakerdouble
+
+go 1.22
