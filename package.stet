@@ -5,3 +5,5 @@ limits src/main.stet
   may run nothing
 
 foreign src/rolling sandboxed
+
+foreign src/old_breaker sandboxed

@@ -7,3 +7,14 @@ pub const max_millis = 9_223_372_036_854
 pub type Millis = Int where 0 <= it <= max_millis
 pub type Period = Int where 1 <= it <= max_millis
 pub type Positive = Int where it >= 1
+pub type Percent = Int where 1 <= it <= 100
+
+pub data Settings {
+  min_results: Positive = 4,      // results that the window needs before the breaker may open
+  failure_percent: Percent = 50,  // share of those results that must be failures
+  bucket_ms: Period = 200,        // width of each of the window's buckets
+  buckets: Positive = 10,         // buckets in the window
+  cool_down_ms: Period = 1000,    // time from opening until trial calls are let through
+  max_trials: Positive = 2,       // trial calls that may be outstanding at once
+  trials_to_close: Positive = 2,  // successful trials that close the breaker
+}
