@@ -1,0 +1,34 @@
+// Small settings and busy traces, for tests in which the breakers should change state often.
+import random
+import ./settings { Settings }
+import ./trace { Action, Event, Trace }
+
+pub fn small_settings(seed: u32) -> Settings {
+  var rng = random.stream(seed, 0)
+  Settings {
+    min_results: rng.between(1, 4),
+    failure_percent: [1, 34, 50, 100][rng.below(4)],
+    bucket_ms: rng.between(1, 4),
+    buckets: rng.between(1, 4),
+    cool_down_ms: rng.between(1, 4),
+    max_trials: rng.between(1, 3),
+    trials_to_close: rng.between(1, 3),
+  }
+}
+
+// Many events share a time, replies come in any order, and some calls never reply.
+pub fn busy_trace(seed: u32, size: Size) -> Trace {
+  var rng = random.stream(seed, 1), events = List<Event>(), outstanding = List<Int>(), at = 0
+  for call in 0..size {
+    at += [0, 0, 1, 2][rng.below(4)]
+    if rng.below(outstanding.size + 3) < 3 {
+      outstanding.push(call)
+      events.push(Event { at, action: :start, call })
+    } else {
+      action: Action = if rng.chance(0.6) { :ok } else { :fail }
+      events.push(Event { at, action, call: outstanding.remove(rng.below(outstanding.size)) })
+    }
+  }
+
+  events
+}
