@@ -1,4 +1,5 @@
 // The numbers that both breakers are given.
+import cli
 
 // The most milliseconds that Go's time.Duration holds, which is about 292 years.
 pub const max_millis = 9_223_372_036_854
@@ -18,3 +19,5 @@ pub data Settings {
   max_trials: Positive = 2,       // trial calls that may be outstanding at once
   trials_to_close: Positive = 2,  // successful trials that close the breaker
 }
+
+pub Settings is cli.Cli
