@@ -2,6 +2,7 @@
 import cli
 import io
 import system
+import ./reduce
 import ./report
 import ./settings { Settings }
 import ./shadow
@@ -22,8 +23,13 @@ fn read_trace(file: cli.FileOrDash) -> Trace {
 fn compare(settings: Settings, events: [Event]) -> u8 {
   steps = shadow.run(settings, events)
   io.write_stdout(report.timelines(steps))
+  disagreements = reduce.disagreements(settings, steps)
+  for index, found in disagreements {
+    io.write_stdout("\n{report.disagreement(settings, index + 1, found)}")
+  }
+
   io.write_stdout("\n{report.summary(steps)}")
-  if steps.any(step => step.is_disagreement()) { 1 } else { 0 }
+  if disagreements.is_empty() { 0 } else { 1 }
 }
 
 fn perform(command: Command) -> u8 {

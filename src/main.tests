@@ -16,11 +16,31 @@ const slow_success_report = """
   1510  closed     half-open  call 2 succeeded, late
   1610  closed     open       call 7 failed
 
+  # Disagreement 1: call 8 at 1700 ms
+  # Old admitted it while closed, and new refused it while open.
+  # reduced trace  #  old                     new
+  0 start 1        #  admitted                admitted
+  10 start 2       #  admitted                admitted
+  100 start 3      #  admitted                admitted
+  110 fail 3       #  reply                   reply
+  200 start 4      #  admitted                admitted
+  210 fail 4       #  reply                   reply
+  300 start 5      #  admitted                admitted
+  310 fail 5       #  reply                   reply
+  400 start 6      #  admitted                admitted
+  410 fail 6       #  reply, now open         reply, now open
+  # 1410           #  now half-open           now half-open
+  1500 ok 1        #  late reply              late reply
+  1510 ok 2        #  late reply, now closed  late reply
+  1600 start 7     #  admitted                admitted
+  1610 fail 7      #  reply                   reply, now open
+  1700 start 8     #  admitted                refused
+
   Of 8 calls, old admitted 8 and new admitted 7. They disagreed about 1.
 
   """
 
-test "slow successes part the timelines" with scenarios {
+test "slow successes part the timelines, and lead to a disagreement" with scenarios {
   with_tool(() => {
     expect run_command("replay slow") == CommandResult { exit_code: 1, stdout: slow_success_report }
   })

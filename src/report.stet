@@ -1,6 +1,8 @@
 // Words what the breakers did.
 import unicode
-import ./shadow { Step }
+import ./reduce { Disagreement }
+import ./settings { Settings }
+import ./shadow { Seen, Step }
 import ./state { State }
 
 // Shows both breakers' states side by side, with a row for each step that changed either.
@@ -35,6 +37,34 @@ table lateness(for_old: Bool, for_new: Bool) -> Str {
   true  | false => ", late for old"
   false | true  => ", late for new"
   false | false => ""
+}
+
+// Shows the reduced trace, with what each breaker does at every step. All but the events is in
+// comments, so the whole text can be replayed.
+pub fn disagreement(settings: Settings, number: Int, found: Disagreement) -> Text {
+  Disagreement { step, reduced } = found
+  disputed = step.event else panic("a disagreement is about a call's start")
+  var rows: List<List<Text>> = [["# reduced trace", "#", "old", "new"]]
+  var before = (State.closed, State.closed)
+  for shown in shadow.run(settings, reduced) {
+    line = shown.event?.line() else "# {shown.at}"
+    rows.push([line, "#", reaction(shown.legacy, before.0), reaction(shown.replacement, before.1)])
+    before = (shown.legacy.state, shown.replacement.state)
+  }
+
+  """
+    # Disagreement {number}: call {disputed.call} at {step.at} ms
+    # Old {verdict(step.legacy)}, and new {verdict(step.replacement)}.
+    {unicode.format_table(rows, [])}
+    """
+}
+
+fn verdict(seen: Seen) -> Text { "{seen.part.label} it while {seen.state.label}" }
+
+fn reaction(seen: Seen, before: State) -> Text {
+  if seen.state == before { return seen.part.label }
+  change = "now {seen.state.label}"
+  if seen.part == :idle { change } else { "{seen.part.label}, {change}" }
 }
 
 pub fn summary(steps: [Step]) -> Text {

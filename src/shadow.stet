@@ -7,7 +7,13 @@ import ./trace { Event }
 
 // What an event was to one breaker. A reply is late if the breaker has opened since it admitted the
 // call. If it refused the call, the reply never comes, and it's `idle`.
-pub type Part = admitted | refused | reply | late_reply | idle
+pub table Part | label: Str {
+  admitted     | "admitted"
+  refused      | "refused"
+  reply        | "reply"
+  late_reply   | "late reply"
+  idle         | "-"
+}
 
 pub data Seen { part: Part, state: State }  // The state is the one after the step.
 

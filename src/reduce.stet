@@ -1,0 +1,59 @@
+// Cuts a trace down to what it takes to show a disagreement.
+import ./settings { Settings }
+import ./shadow { Step }
+import ./trace { Event, Trace }
+
+// `reduced` ends with the start of the disputed call, which each breaker treats just as it did in
+// `step`. That's no longer so if any one of its other calls or replies is left out.
+pub data Disagreement { step: Step, reduced: Trace }
+
+// Finds every disagreement in the steps of a shadow run, and reduces the trace for each.
+pub fn disagreements(settings: Settings, steps: [Step]) -> List<Disagreement> {
+  var found = List<Disagreement>(), history = List<Event>()
+  for step in steps {
+    event = step.event else continue
+    if step.is_disagreement() {
+      needed = shrink(history, kept => shadow.run(settings, kept + [event]).last() == step)
+      found.push(Disagreement { step, reduced: needed + [event] })
+    }
+
+    history.push(event)
+  }
+
+  found
+}
+
+// Returns a part of `events` that passes the test, as the whole does, and that doesn't pass without
+// any one of its calls or replies. It tries dropping long runs of events first, then shorter ones.
+fn shrink(events: [Event], passes: fn([Event]) -> Bool) -> Trace {
+  var kept = copy events
+  var run = kept.size / 2
+  while run > 1 {
+    kept = drop_runs(kept, run, passes)
+    run = min(run, kept.size) / 2
+  }
+
+  // Dropping one event can make an earlier one needless, so go on until a pass drops nothing.
+  loop {
+    size = kept.size
+    kept = drop_runs(kept, 1, passes)
+    if kept.size == size { return kept }
+  }
+}
+
+// Tries leaving out each run of that many events in turn.
+fn drop_runs(take events: Trace, run: Int, passes: fn([Event]) -> Bool) -> Trace {
+  var kept = events, from = 0
+  while from < kept.size {
+    candidate = without_orphans(kept[..from] + kept[min(from + run, kept.size)..])
+    if passes(candidate) { kept = candidate } else { from += run }
+  }
+
+  kept
+}
+
+// Leaves out the replies whose calls don't start, so that what's left is a valid trace.
+fn without_orphans(events: [Event]) -> Trace {
+  started = Set.of(events.filter(event => event.action == :start).map(event => event.call))
+  events.filter(event => started.has(event.call))
+}
