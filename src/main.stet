@@ -7,11 +7,19 @@ import ./report
 import ./settings { Settings }
 import ./shadow
 import ./trace { Event, InvalidLine, Trace }
+import ./traffic
 
 // Gives the old Go circuit breaker and its replacement the same trace, and compares them.
 type Command =
   // compare them on a trace from a file, or - for standard input
-  | replay(trace: cli.FileOrDash, Settings)
+  | run(Traffic, Settings)                   // compare them on a made-up trace
+  | replay(trace: cli.FileOrDash, Settings)  // compare them on a file's trace, or - for stdin
+  | trace(Traffic)                           // print a made-up trace, to edit and replay
+
+data Traffic {
+  seed: Int = 1,                       // chooses the trace
+  calls: u32 = traffic.default_calls,  // calls in the trace
+}
 
 Command is cli.Cli
 
@@ -34,7 +42,12 @@ fn compare(settings: Settings, events: [Event]) -> u8 {
 
 fn perform(command: Command) -> u8 {
   match command {
+    :run(wanted, settings) => compare(settings, traffic.make_up(wanted.seed, wanted.calls))
     :replay(file, settings) => compare(settings, read_trace(file))
+    :trace(wanted) => {
+      io.write_stdout(trace.format(traffic.make_up(wanted.seed, wanted.calls)))
+      0
+    }
   }
 }
 

@@ -55,6 +55,15 @@ test "breakers that agree exit with 0" with scenarios {
   })
 }
 
+test "a run gives the same report as replaying its printed trace" with scenarios {
+  with_tool(() => {
+    printed = run_command("trace --seed 3 --calls 50")
+    expect printed.exit_code == 0 and printed.stdout.lines().size == 100
+    expect run_command("run --seed 3 --calls 50 --max-trials 1")
+      == run_command("replay - --max-trials 1", input: printed.stdout)
+  })
+}
+
 fn trouble(message: Str) -> CommandResult {
   CommandResult { exit_code: 2, stderr: "breaker-double: {message}\n" }
 }
