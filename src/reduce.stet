@@ -10,17 +10,38 @@ pub data Disagreement { step: Step, reduced: Trace }
 // Finds every disagreement in the steps of a shadow run, and reduces the trace for each.
 pub fn disagreements(settings: Settings, steps: [Step]) -> List<Disagreement> {
   var found = List<Disagreement>(), history = List<Event>()
+
+  // Disagreements come in runs with one cause. So the last one's reduced trace, and all that has
+  // happened since, often shows the next one too.
+  var guess = List<Event>()
   for step in steps {
     event = step.event else continue
     if step.is_disagreement() {
-      needed = shrink(history, kept => shadow.run(settings, kept + [event]).last() == step)
-      found.push(Disagreement { step, reduced: needed + [event] })
+      guess = reduce(history, guess, kept => shadow.run(settings, kept + [event]).last() == step)
+      found.push(Disagreement { step, reduced: guess + [event] })
     }
 
     history.push(event)
+    guess.push(event)
   }
 
   found
+}
+
+// Shrinks the guess or the latest part of the history, if one of them passes the test. Starting
+// from the whole history each time would make a long trace take quadratic time.
+fn reduce(history: [Event], guess: [Event], passes: fn([Event]) -> Bool) -> Trace {
+  by_guess = without_orphans(guess)
+  if passes(by_guess) { return shrink(by_guess, passes) }
+
+  var size = 64
+  while size < history.size {
+    latest = without_orphans(history.last_items(size))
+    if passes(latest) { return shrink(latest, passes) }
+    size *= 2
+  }
+
+  shrink(history, passes)
 }
 
 // Returns a part of `events` that passes the test, as the whole does, and that doesn't pass without

@@ -16,7 +16,7 @@ test "bystanders, and replies that don't matter, are dropped" {
     """)
   settings = Settings { min_results: 1, max_trials: 1, trials_to_close: 1 }
   found = disagreements(settings, shadow.run(settings, events))
-  expect found.map(each_one => trace.format(each_one.reduced))
+  expect found.map(one => trace.format(one.reduced))
     == ["0 start 1\n3 start 4\n5 fail 4\n1500 ok 1\n1501 start 6\n1502 start 7\n"]
 }
 
@@ -64,4 +64,15 @@ test "each disagreement gets a trace that shows it, and has nothing to spare" {
   }
 
   expect total >= 100
+}
+
+test "a cause that's far back in the trace is found" {
+  // The old breaker closes on call 1's reply. The new one waits for call 3, which never replies.
+  outage = "0 start 1\n1 start 2\n2 fail 2\n"
+  recovery = "1500 ok 1\n1501 start 3\n1502 start 4\n"
+  refused = List.filled_by(200, index => "{index + 10} start {index + 10}\n").join("")
+  settings = Settings { min_results: 1, max_trials: 1, trials_to_close: 1 }
+  events = trace.parse("{outage}{refused}{recovery}")
+  found = disagreements(settings, shadow.run(settings, events))
+  expect found.map(one => trace.format(one.reduced)) == [outage + recovery]
 }
