@@ -29,7 +29,8 @@ fn cause(step: Step) -> Text {
     :fail => "failed"
   }
 
-  "call {event.call} {what}{lateness(step.legacy.part == :late_reply, step.replacement.part == :late_reply)}"
+  late = lateness(step.legacy.part == :late_reply, step.replacement.part == :late_reply)
+  "call {event.call} {what}{late}"
 }
 
 table lateness(for_old: Bool, for_new: Bool) -> Str {
@@ -69,8 +70,9 @@ fn reaction(seen: Seen, before: State) -> Text {
 
 pub fn summary(steps: [Step]) -> Text {
   calls = steps.count(step => step.legacy.part is :admitted | :refused)
-  by_old = steps.count(step => step.legacy.part == :admitted)
-  by_new = steps.count(step => step.replacement.part == :admitted)
-  disagreements = steps.count(step => step.is_disagreement())
-  "Of {calls.with_noun("call", "calls")}, old admitted {by_old} and new admitted {by_new}. They disagreed about {disagreements}.\n"
+  by_old = steps.count(step => step.legacy.part == :admitted).with_commas()
+  by_new = steps.count(step => step.replacement.part == :admitted).with_commas()
+  disagreements = steps.count(step => step.is_disagreement()).with_commas()
+  admissions = "old admitted {by_old} and new admitted {by_new}"
+  "Of {calls.with_noun("call", "calls")}, {admissions}. They disagreed about {disagreements}.\n"
 }

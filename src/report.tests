@@ -1,0 +1,19 @@
+import ./shadow
+import ./trace
+
+test "a timeline says for which breaker a reply was late" {
+  // Call 1's late failure reopens the old breaker alone, so trial 3 is late only for that one.
+  events = trace.parse("0 start 1\n0 start 2\n0 fail 2\n1000 start 3\n1100 fail 1\n2100 ok 3")
+  steps = shadow.run(Settings { min_results: 1, trials_to_close: 1 }, events)
+  expect timelines(steps).lines()[5..] == [
+    "1100  open       half-open  call 1 failed, late",
+    "2100  half-open  half-open  a cool-down ended",
+    "2100  closed     closed     call 3 succeeded, late for old",
+  ]
+}
+
+test "a summary groups its digits" {
+  events = trace.parse(List.filled_by(1000, call => "0 start {call}\n").join(""))
+  expect summary(shadow.run(Settings {}, events))
+    == "Of 1,000 calls, old admitted 1,000 and new admitted 1,000. They disagreed about 0.\n"
+}
