@@ -1,0 +1,36 @@
+#!/bin/sh
+# Runs the built program, $PROGRAM, with its Go code. It starts in an empty folder.
+set -eu
+
+# Runs the program, saves what it prints in the files out and err, and checks its exit code.
+expect_exit() {
+  expected=$1
+  shift
+  code=0
+  "$PROGRAM" "$@" > out 2> err || code=$?
+  [ "$code" = "$expected" ] || { echo "$*: exit code $code, not $expected: $(cat err)"; exit 1; }
+}
+
+expect_text() {
+  grep -qF -- "$2" "$1" || { echo "expected '$2' in $1, but got: $(tail "$1")"; exit 1; }
+}
+
+# Each printed disagreement can be saved and replayed, and ends in that same disagreement.
+expect_exit 1 run --seed 2
+mv out report
+awk '/^# Disagreement/ { file = "case" ++n } /^$/ { close(file); file = "" } file { print > file }' report
+expect_text report "They disagreed about $(ls case* | wc -l)."
+for case in case*; do
+  expect_exit 1 replay "$case"
+  expect_text out "$(head -1 "$case" | cut -d: -f2)"
+done
+
+# A long trace with many disagreements, and a very long one with none.
+expect_exit 1 run --calls 1000
+expect_text out "They disagreed about $(grep -c '^# Disagreement' out)."
+"$PROGRAM" trace --calls 100000 > long
+expect_exit 0 replay long --min-results 1000
+expect_text out 'Of 100,000 calls, old admitted 100,000 and new admitted 100,000.'
+
+expect_exit 2 replay missing
+expect_text err 'no such file or folder'
