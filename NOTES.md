@@ -20,3 +20,19 @@
    nothing.
 5. Every disagreement about admitting a call is reported, and its reduced trace shows the same
    disagreement when it's replayed.
+
+## Other rules
+- A closed breaker checks its window after every result, even a success. It opens when the window
+  has `--min-results` results and at least `--failure-percent` of them are failures.
+- The window's buckets are counted from 0 ms, and results expire a whole bucket at a time. Closing
+  empties it, and the trials that closed the breaker aren't put in it.
+- A cool-down that ends at the time of an event ends before that event. A timeline stops at the
+  trace's last event.
+- A trial that replies after its breaker has closed, and before it opens again, is an ordinary result.
+- A breaker never sees the reply to a call that it refused. The report shows that as `-`.
+- In a trace, a call starts once and replies at most once. Time can't go backward, or past what Go's
+  `time.Duration` holds, which is about 292 years. A trace that breaks these is refused whole.
+- "The same disagreement" means the same call at the same time, with each breaker giving the same
+  answer in the same state. The reduced trace may get there by another late reply than the full
+  trace did, and needn't be the shortest possible.
+- A made-up trace depends only on `--seed` and `--calls`, and not on the breakers' settings.
