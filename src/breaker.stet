@@ -93,6 +93,9 @@ pub fn Breaker.finish(edit self, take ticket: Ticket, succeeded: Bool, now: Mill
   // A late reply is never a trial, or a result of any kind.
   claim if is_late { @phase == old @phase and Window.record never called }
 
+  // The window is emptied when the breaker closes, and at no other time.
+  claim (Window.reset called) == (old @phase != :closed and @phase == :closed)
+
   // It never leaves closed on fewer than the required number of results.
   claim if old @phase == :closed and @phase != :closed {
     last Window.record returned counts
