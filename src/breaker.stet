@@ -3,7 +3,7 @@
 //
 // Every admitted call gets a numbered ticket. Opening makes all the tickets so far *late*, and a
 // late ticket's reply decides nothing.
-import ./rolling { Counts, Window }
+import ./rolling { Counts, Rolling, Window }
 import ./settings { Millis, Settings }
 import ./state { State }
 
@@ -30,6 +30,10 @@ pub type Breaker {
 
 pub fn Breaker.new(settings: Settings) -> Breaker {
   claim result.settings == settings and result.phase == :closed and result.trials.is_empty()
+
+  // It starts with an empty window, of the size that the settings ask for.
+  claim Window.new(settings.bucket_ms, settings.buckets) called and Window.new.calls.size == 1
+  claim never uses Rolling except [Window.new]
 
   Breaker { settings, window: Window.new(settings.bucket_ms, settings.buckets) }
 }
@@ -63,6 +67,9 @@ pub fn Breaker.start(edit self, now: Millis) -> Ticket? {
 
   claim @phase == old @phase and @late_below == old @late_below and @settings == old @settings
 
+  // A call's start is no result, and loses none.
+  claim never uses Rolling
+
   match @state(now) {
     :closed => {}
     :open => return none
@@ -92,6 +99,10 @@ pub fn Breaker.finish(edit self, take ticket: Ticket, succeeded: Bool, now: Mill
 
   // A late reply is never a trial, or a result of any kind.
   claim if is_late { @phase == old @phase and Window.record never called }
+
+  // A reply is one result if it's in time and the breaker is closed, and otherwise it's none.
+  claim Window.record.calls.size == if not is_late and old @phase == :closed { 1 } else { 0 }
+  claim never uses Rolling except [Window.record, Window.reset]
 
   // The window is emptied when the breaker closes, and at no other time.
   claim (Window.reset called) == (old @phase != :closed and @phase == :closed)

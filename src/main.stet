@@ -2,12 +2,19 @@
 import cli
 import io
 import system
+import ./breaker { Breaker }
 import ./reduce
 import ./report
+import ./rolling { Window }
 import ./settings { Settings }
 import ./shadow
 import ./trace { Event, InvalidLine, Trace }
 import ./traffic
+
+// Nothing but a reply touches the replacement's window, once it's made.
+claim never uses Window.new except [Breaker.new]
+claim never uses Window.record except [Breaker.finish]
+claim never uses Window.reset except [Breaker.finish]
 
 // Gives the old Go circuit breaker and its replacement the same trace, and compares them.
 type Command =
