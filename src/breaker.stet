@@ -20,13 +20,31 @@ pub type Breaker {
   issued: Int = 0,           // the next ticket's number
   late_below: Int = 0,       // the number of the first ticket since it last opened
   trials: Set<Int> = Set(),  // the tickets of the trial calls that haven't replied
+
+  // The tickets of all the calls that haven't replied.
+  pub readonly outstanding: ProofOnly<SpecSet<Int>> = proof_only(SpecSet<Int>()),
 }
   // Outstanding trial calls never exceed their limit.
   claim @trials.size <= @settings.max_trials
 
   // A ticket that's yet to be issued is neither late nor a trial's.
   claim @late_below <= @issued
-  claim every number in @trials { number < @issued }
+  claim every number: Int {
+    if @outstanding.has(number) { number < @issued }
+  }
+  claim every number in @trials { @outstanding.has(number) }
+
+  // Until it closes again, every call that it has admitted since it opened is a trial.
+  claim every number: Int {
+    if @phase != :closed and @outstanding.has(number) and number >= @late_below {
+      @trials.has(number)
+    }
+  }
+
+  // It never counts more successes than there have been replies to those trials.
+  claim if @phase is :tripped(_, passed) {
+    passed <= @issued - @late_below - @trials.count(number => number >= @late_below)
+  }
 
 pub fn Breaker.new(settings: Settings) -> Breaker {
   claim result.settings == settings and result.phase == :closed and result.trials.is_empty()
@@ -59,6 +77,14 @@ pub fn Breaker.start(edit self, now: Millis) -> Ticket? {
   // Each ticket is new, and each call that's admitted while half-open takes a trial's place.
   claim if result is some(ticket) { ticket.number == old @issued and @issued == old @issued + 1 }
   claim if result is none { @issued == old @issued }
+  claim if result is some(ticket) { not (old @outstanding).has(ticket.number) }
+  claim @outstanding
+    == if result is some(ticket) {
+      (old @outstanding).with_key(ticket.number)
+    } else {
+      old @outstanding
+    }
+
   claim every number: Int {
     @trials.has(number)
       == ((old @trials).has(number)
@@ -79,13 +105,22 @@ pub fn Breaker.start(edit self, now: Millis) -> Ticket? {
     }
   }
 
+  @outstanding = proof_only(@outstanding.with_key(@issued))
   @issued += 1
   Ticket { number: @issued - 1 }
 }
 
 pub fn Breaker.finish(edit self, take ticket: Ticket, succeeded: Bool, now: Millis) {
+  proved require @outstanding.has(ticket.number)
+
   spec number = old ticket.number
   spec is_late = number < old @late_below
+  claim @outstanding == (old @outstanding).without(number)
+
+  // Once it has opened, only the reply to an outstanding trial, admitted since then, moves it on.
+  claim if old @phase != :closed and @phase != old @phase {
+    (old @trials).has(number) and not is_late
+  }
 
   // A reply frees its own trial's place, and no other.
   claim every other: Int {
@@ -131,13 +166,12 @@ pub fn Breaker.finish(edit self, take ticket: Ticket, succeeded: Bool, now: Mill
       }
   }
 
+  @outstanding = proof_only(@outstanding.without(ticket.number))
   _ = @trials.swap_remove(ticket.number)
   if ticket.number < @late_below { return }
 
   match @phase {
     :closed => if is_failing(@window.record(succeeded, now), @settings) { @open(now) }
-
-    // The call was admitted since the breaker opened, so it's a trial.
     :tripped(opened_at, passed) => if not succeeded {
       @open(now)
     } else if passed + 1 < @settings.trials_to_close {

@@ -70,17 +70,46 @@ OldBreaker is Subject {
 }
 
 type Replacement { breaker: Breaker, tickets: Map<Int, Ticket> = Map() }
+  // Each call has a ticket of its own, which this breaker issued and hasn't had back.
+  claim every _, ticket in @tickets { @breaker.outstanding.has(ticket.number) }
+  claim every call, ticket in @tickets {
+    every other, its_ticket in @tickets { other == call or its_ticket.number != ticket.number }
+  }
+
+spec fn Replacement.ticket_number(self, call: Int) -> Int? { @tickets.get(call)?.number }
 
 Replacement is Subject {
   fn state_at(edit self, now: Millis) -> State { @breaker.state(now) }
 
   fn admits(edit self, call: Int, now: Millis) -> Bool {
+    // The breaker decides, and the ticket is kept for this call.
+    claim Breaker.start.calls.size == 1
+    claim every Breaker.start(_, at) returned given {
+      at == now
+        and result == (given is not none)
+        and (given is none or @ticket_number(call) == given?.number)
+    }
+
+    claim every other: Int {
+      other == call or @ticket_number(other) == (old self).ticket_number(other)
+    }
+
     ticket = @breaker.start(now) else return false
     @tickets[call] = ticket
     true
   }
 
   fn report(edit self, call: Int, succeeded: Bool, now: Millis) -> State {
+    // The reply is reported once, with this call's ticket.
+    claim Breaker.finish.calls.size == 1
+    claim before Breaker.finish(_, ticket, reported, at) {
+      (old self).ticket_number(call) == ticket.number and reported == succeeded and at == now
+    }
+
+    claim every other: Int {
+      @ticket_number(other) == if other == call { none } else { (old self).ticket_number(other) }
+    }
+
     ticket = @tickets.swap_remove(call) else panic("a reply to a call that isn't outstanding")
     @breaker.finish(ticket, succeeded, now)
     @breaker.state(now)
