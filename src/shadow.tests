@@ -1,4 +1,5 @@
 import ./samples { busy_trace, small_settings }
+import ./traffic
 
 const slow_success = """
   0 start 1
@@ -116,29 +117,50 @@ test "both breakers match a model, and differ only in heeding late replies" (see
   }
 }
 
-// Checks the rules in NOTES.md from what one breaker was seen to do, with no model of how it
-// decides. Returns false if it ever closed without enough successful trials since it last opened.
-fn audit(settings: Settings, steps: [Step], side: fn(Step) -> Seen) -> Bool {
-  var before = State.closed, opened_at = 0, results = 0, passed = 0, closed_on_trials = true
-  var trials = Set<Int>(), made_since_opening = Set<Int>()
+// The rules in NOTES.md, by how each can be broken.
+type Breach =
+  | opened_on_too_few
+  | too_many_trials
+  | closed_without_trials
+  | admitted_in_cool_down
+  | refused_while_closed
+
+// Lists the rules that one breaker was seen to break, with no model of how it decides. A result is
+// a reply that came while it was closed, since it last closed, and is still in the window. A late
+// reply is only one if `counts_late` says so.
+fn audit(
+  settings: Settings,
+  steps: [Step],
+  side: fn(Step) -> Seen,
+  counts_late: Bool,
+) -> Set<Breach> {
+  var before = State.closed, opened_at = 0, passed = 0, result_times = List<Int>()
+  var trials = Set<Int>(), made_since_opening = Set<Int>(), breaches = Set<Breach>()
   for step in steps {
     Seen { part, state } = side(step)
     if step.event is some(event) {
       if part == :admitted {
-        expect before == :closed or step.at >= opened_at + settings.cool_down_ms
+        is_cooling = before != :closed and step.at < opened_at + settings.cool_down_ms
+        if is_cooling { breaches.add(:admitted_in_cool_down) }
         made_since_opening.add(event.call)
         if before != :closed { trials.add(event.call) }
       } else if part == :refused {
-        expect before != :closed
+        if before == :closed { breaches.add(:refused_while_closed) }
       } else if part != :idle {
-        results += 1
-        _ = trials.swap_remove(event.call)
-        if event.action == :ok and made_since_opening.has(event.call) { passed += 1 }
+        is_late = not made_since_opening.has(event.call)
+        was_trial = trials.swap_remove(event.call)
+        if before == :closed and (counts_late or not is_late) { result_times.push(step.at) }
+        if event.action == :ok and was_trial and not is_late { passed += 1 }
       }
     }
 
-    expect trials.size <= settings.max_trials
-    if before == :closed and state != :closed { expect results >= settings.min_results }
+    if trials.size > settings.max_trials { breaches.add(:too_many_trials) }
+    if before == :closed and state != :closed {
+      window_start = (step.at / settings.bucket_ms + 1 - settings.buckets) * settings.bucket_ms
+      results = result_times.count(at => at >= window_start)
+      if results < settings.min_results { breaches.add(:opened_on_too_few) }
+    }
+
     if before != :open and state == :open {
       opened_at = step.at
       passed = 0
@@ -146,14 +168,14 @@ fn audit(settings: Settings, steps: [Step], side: fn(Step) -> Seen) -> Bool {
     }
 
     if before != :closed and state == :closed {
-      results = 0
-      if passed < settings.trials_to_close { closed_on_trials = false }
+      result_times.clear()
+      if passed < settings.trials_to_close { breaches.add(:closed_without_trials) }
     }
 
     before = state
   }
 
-  closed_on_trials
+  breaches
 }
 
 test "both keep their limits, and only the old one ever closes without trials" {
@@ -161,9 +183,61 @@ test "both keep their limits, and only the old one ever closes without trials" {
   for seed in 0..200 {
     settings = small_settings(u32(seed))
     steps = run(settings, busy_trace(u32(seed), 150))
-    expect audit(settings, steps, step => step.replacement)
-    if not audit(settings, steps, step => step.legacy) { early_closings += 1 }
+    expect audit(settings, steps, step => step.replacement, counts_late: false).is_empty()
+    var by_legacy = audit(settings, steps, step => step.legacy, counts_late: true)
+    if by_legacy.swap_remove(:closed_without_trials) { early_closings += 1 }
+    expect by_legacy.is_empty()
   }
 
   expect early_closings >= 20
+}
+
+test "both keep their limits on made-up traffic, with the default settings" (seed: Int) {
+  steps = run(Settings {}, traffic.make_up(seed, traffic.default_calls))
+  expect audit(Settings {}, steps, step => step.replacement, counts_late: false).is_empty()
+  expect audit(Settings {}, steps, step => step.legacy, counts_late: true)
+    .all(breach => breach == :closed_without_trials)
+}
+
+test "the audit doesn't count a result that has left the window" {
+  settings = Settings { min_results: 2, bucket_ms: 10, buckets: 3 }
+  steps = run(settings, trace.parse("0 start 1\n0 start 2\n9 fail 1\n29 fail 2"))
+  expect audit(settings, steps, step => step.replacement, counts_late: false).is_empty()
+  expect audit(
+    Settings { ..settings, buckets: 2 },
+    steps,
+    step => step.replacement,
+    counts_late: false,
+  ) == Set.of([Breach.opened_on_too_few])
+}
+
+test "the audit doesn't count a late reply, unless it's told to" {
+  // Trial 5 closes both breakers. The late failures of calls 1 and 2 then open the old one.
+  events = trace.parse("""
+    0 start 1
+    0 start 2
+    0 start 3
+    0 start 4
+    0 fail 3
+    0 fail 4
+    1000 start 5
+    1000 ok 5
+    1100 fail 1
+    1100 fail 2
+    """)
+  settings = Settings { min_results: 2, trials_to_close: 1 }
+  steps = run(settings, events)
+  expect audit(settings, steps, step => step.legacy, counts_late: true).is_empty()
+  expect audit(settings, steps, step => step.legacy, counts_late: false)
+    == Set.of([Breach.opened_on_too_few])
+}
+
+test "the audit sees a trial too many, a short cool-down and a refusal while closed" {
+  settings = Settings { min_results: 1 }
+  steps = run(settings, trace.parse("0 start 1\n0 fail 1\n1000 start 2\n1000 start 3"))
+  stricter = Settings { ..settings, max_trials: 1, cool_down_ms: 1001 }
+  expect audit(stricter, steps, step => step.legacy, counts_late: true)
+    == Set.of([Breach.too_many_trials, :admitted_in_cool_down])
+  expect audit(settings, steps, _ => Seen { part: :refused, state: :closed }, counts_late: true)
+    == Set.of([Breach.refused_while_closed])
 }
