@@ -47,21 +47,85 @@ pub fn Event.line(self) -> Text { "{@at} {@action.name} {@call}" }
 
 pub fn format(trace: [Event]) -> Text { trace.map(event => "{event.line()}\n").join("") }
 
+// The lines that say something, without their comments.
+spec fn statements(lines: [List<u8>]) -> [List<u8>] {
+  lines.map(line => line.cut('#').0).filter(content => content.trim().size > 0)
+}
+
+spec fn spells_event(statement: [u8], event: Event) -> Bool {
+  words = statement.word_list()
+  words.size == 3
+    and words[0].parse_digits(10) == event.at
+    and words[1] == event.action.name.bytes
+    and words[2].parse_digits(10) == event.call
+}
+
+spec fn spells(lines: [List<u8>], events: [Event]) -> Bool {
+  said = statements(lines)
+  said.size == events.size and every i in 0..events.size { spells_event(said[i], events[i]) }
+}
+
 pub fn parse(text: [u8]) -> Trace {
-  claim if succeeds { is_valid(result) }
+  // No event is lost, changed, moved or made up.
+  spec lines = text.parts('\n')
+  claim if succeeds { is_valid(result) and spells(lines, result) }
+
+  // No valid trace is refused.
+  claim every events: Trace {
+    if is_valid(events) and spells(lines, events) { succeeds }
+  }
 
   var builder = Builder {}, line_number = 0
   for line in text.split('\n') {
+    invariant 0 <= line_number <= lines.size and _rest.remaining() == lines[line_number..]
+    invariant spells(lines[..line_number], builder.events)
+
     line_number += 1
     (content, _) = line.cut('#')
     if content.trim().is_empty() { continue }
+    prove every events: Trace {
+      if is_valid(events) and spells(lines, events) {
+        events.get(builder.events.size) is some(next)
+          and spells_event(content, next)
+          and is_valid(builder.events + [next])
+      }
+    } by {
+      next_line_fits(lines, line_number - 1, builder.events, events)
+    }
+
     builder.add(parse_event(content)) catch problem { fail InvalidLine { line_number, problem } }
   }
 
   builder.events
 }
 
+// If the lines spell a valid trace, the next one to be read has an event that can follow the rest.
+proof fn next_line_fits(lines: [List<u8>], at: Int, done: [Event], events: [Event]) {
+  require 0 <= at < lines.size and lines[at].cut('#').0.trim().size > 0
+  require is_valid(events), spells(lines, events), spells(lines[..at], done)
+  claim done.size < events.size and spells_event(lines[at].cut('#').0, events[done.size])
+  claim is_valid(done + [events[done.size]])
+
+  prove lines == lines[..at] + [lines[at]] + lines[at + 1..]
+  prove statements(lines)
+    == statements(lines[..at]) + [lines[at].cut('#').0] + statements(lines[at + 1..])
+  prove every i in 0..done.size { done[i] == events[i] }
+  prove done + [events[done.size]] == events[..done.size + 1]
+
+  prefix_is_valid(events, done.size + 1)
+}
+
+pub proof fn prefix_is_valid(events: [Event], size: Int) {
+  require is_valid(events), 0 <= size <= events.size
+  claim is_valid(events[..size])
+}
+
 fn parse_event(line: [u8]) -> Event {
+  claim if succeeds { spells_event(line, result) }
+  claim every event: Event {
+    if spells_event(line, event) { succeeds and result == event }
+  }
+
   [at, action, call] = line.words().list() else fail Problem.bad_line
   Event {
     at: parse_time(at) else fail Problem.bad_time,
