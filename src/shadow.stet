@@ -25,16 +25,54 @@ pub fn Step.is_disagreement(self) -> Bool {
   (@legacy.part == :admitted) != (@replacement.part == :admitted)
 }
 
+// The events of a run, without the ends of its cool-downs.
+pub spec fn events_of(steps: [Step]) -> [Event] { steps.filter_map(step => step.event) }
+
+// Each breaker admits or refuses at a call's start, and at no other step.
+pub spec fn Step.answers_only_starts(self) -> Bool {
+  is_start = @event is some(event) and event.action == :start
+  (@legacy.part is :admitted | :refused) == is_start
+    and (@replacement.part is :admitted | :refused) == is_start
+}
+
+// A step shows what each breaker did with that very event.
+spec fn Step.was_seen(self) -> Bool {
+  if @event is some(event) {
+    @at == event.at
+      and (any Watch<OldBreaker>.give(_, given) returned seen {
+        given == event and seen == @legacy
+      })
+      and (any Watch<Replacement>.give(_, given) returned seen {
+        given == event and seen == @replacement
+      })
+  } else {
+    true
+  }
+}
+
 // Returns a step for each event, and for each cool-down that ends by the time of the last one.
 pub fn run(settings: Settings, events: [Event]) -> List<Step> {
+  claim events_of(result) == events
+  claim every step in result { step.answers_only_starts() and step.was_seen() }
+
+  // Both breakers have the same settings.
+  claim before OldBreaker.new(given) { given == settings }
+  claim before Breaker.new(given) { given == settings }
+
   var legacy = Watch { breaker: OldBreaker.new(settings) }
   var replacement = Watch { breaker: Replacement { breaker: Breaker.new(settings) } }
   var steps = List<Step>()
-  for event in events {
+  for index, event in events {
+    invariant events_of(steps) == events[..index]
+    invariant every step in steps { step.answers_only_starts() and step.was_seen() }
+
     openings = [legacy.open_since, replacement.open_since].filter_map(since => since)
     var ends = openings.filter_map(since => Millis.of(since + settings.cool_down_ms)).sorted()
     ends.dedup()
     for at in ends.filter(at => at <= event.at) {
+      invariant events_of(steps) == events[..index]
+      invariant every step in steps { step.answers_only_starts() and step.was_seen() }
+
       steps.push(Step {
         at,
         event: none,
@@ -125,10 +163,41 @@ type Watch<B> {
 }
 
 fn Watch.wait<B: Subject>(edit self, now: Millis) -> Seen {
+  claim result.part == :idle
+
   @see(:idle, @breaker.state_at(now), now)
 }
 
+spec fn was_answered(start: Event, is_admitted: Bool) -> Bool {
+  OldBreaker.start(_, start.call, start.at) returned is_admitted
+    or Replacement.admits(_, start.call, start.at) returned is_admitted
+}
+
+spec fn is_reply(event: Event, call: Int, succeeded: Bool, at: Millis) -> Bool {
+  event == Event { at, action: if succeeded { :ok } else { :fail }, call }
+}
+
 fn Watch.give<B: Subject>(edit self, event: Event) -> Seen {
+  // The breaker is asked once about each start, and its answer is what's recorded.
+  claim OldBreaker.start.calls.size + Replacement.admits.calls.size == Int(event.action == :start)
+  claim (result.part is :admitted | :refused) == (event.action == :start)
+  claim (result.part == :admitted) == was_answered(event, true)
+  claim (result.part == :refused) == was_answered(event, false)
+
+  // It hears the reply to each call that it admitted, once, and just as the trace has it.
+  claim OldBreaker.finish.calls.size + Replacement.report.calls.size
+    == Int(event.action != :start and (old @outstanding).has(event.call))
+  claim before OldBreaker.finish(_, call, succeeded, at) { is_reply(event, call, succeeded, at) }
+  claim before Replacement.report(_, call, succeeded, at) { is_reply(event, call, succeeded, at) }
+  claim every call: Int {
+    @outstanding.has(call)
+      == if call == event.call {
+        result.part == :admitted or (event.action == :start and (old @outstanding).has(call))
+      } else {
+        (old @outstanding).has(call)
+      }
+  }
+
   Event { at, action, call } = event
   if action == :start {
     is_admitted = @breaker.admits(call, at)
