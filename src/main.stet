@@ -39,9 +39,7 @@ fn compare(settings: Settings, events: [Event]) -> u8 {
   steps = shadow.run(settings, events)
   io.write_stdout(report.timelines(steps))
   disagreements = reduce.disagreements(settings, steps)
-  for index, found in disagreements {
-    io.write_stdout("\n{report.disagreement(settings, index + 1, found)}")
-  }
+  for index, found in disagreements { io.write_stdout("\n{report.disagreement(index + 1, found)}") }
 
   io.write_stdout("\n{report.summary(steps)}")
   if disagreements.is_empty() { 0 } else { 1 }

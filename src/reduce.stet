@@ -1,24 +1,61 @@
 // Cuts a trace down to what it takes to show a disagreement.
 import ./settings { Settings }
-import ./shadow { Step }
+import ./shadow { Step, events_of }
 import ./trace { Event, Trace }
 
 // `reduced` ends with the start of the disputed call, which each breaker treats just as it did in
 // `step`. That's no longer so if any one of its other calls or replies is left out.
-pub data Disagreement { step: Step, reduced: Trace }
+pub type Disagreement {
+  pub readonly step: Step,
+  pub readonly reduced: Trace,
+  pub readonly replay: List<Step>,  // what the breakers do with the reduced trace
+}
+  claim events_of(@replay) == @reduced and @replay.last() == @step
+
+// Replays the reduced trace, since the search for it takes on trust that the Go code always gives
+// the same answers.
+fn Disagreement.confirm(settings: Settings, step: Step, take reduced: Trace) -> Disagreement {
+  claim result.step == step and result.reduced == old reduced and was_replayed(settings, result)
+
+  replay = shadow.run(settings, reduced)
+  if replay.last() != step { panic("a reduced trace doesn't show its disagreement") }
+  Disagreement { step, reduced, replay }
+}
+
+spec fn was_replayed(settings: Settings, found: Disagreement) -> Bool {
+  any shadow.run(used, events) returned steps {
+    used == settings and events == found.reduced and steps == found.replay
+  }
+}
+
+// The steps at which one breaker admitted a call and the other refused it.
+pub spec fn disputes(steps: [Step]) -> [Step] {
+  steps.filter(step => {
+    (step.legacy.part, step.replacement.part) is (:admitted, :refused) | (:refused, :admitted)
+  })
+}
 
 // Finds every disagreement in the steps of a shadow run, and reduces the trace for each.
 pub fn disagreements(settings: Settings, steps: [Step]) -> List<Disagreement> {
+  proved require every step in steps { step.answers_only_starts() }
+
+  // Each one is found once, in order, and nothing else is.
+  claim result.map(one => one.step) == disputes(steps)
+  claim every one in result { was_replayed(settings, one) }
+
   var found = List<Disagreement>(), history = List<Event>()
 
   // Disagreements come in runs with one cause. So the last one's reduced trace, and all that has
   // happened since, often shows the next one too.
   var guess = List<Event>()
-  for step in steps {
+  for index, step in steps {
+    invariant found.map(one => one.step) == disputes(steps[..index])
+    invariant every one in found { was_replayed(settings, one) }
+
     event = step.event else continue
     if step.is_disagreement() {
       guess = reduce(history, guess, kept => shadow.run(settings, kept + [event]).last() == step)
-      found.push(Disagreement { step, reduced: guess + [event] })
+      found.push(Disagreement.confirm(settings, step, guess + [event]))
     }
 
     history.push(event)

@@ -30,7 +30,7 @@ fn is_subsequence(part: [Event], whole: [Event]) -> Bool {
 }
 
 fn check_reduction(settings: Settings, events: [Event], found: Disagreement) {
-  Disagreement { step, reduced } = found
+  Disagreement { step, reduced, .. } = found
   expect is_subsequence(reduced, events)
   replayed = shadow.run(settings, trace.parse(trace.format(reduced)))
   expect replayed.last() == step

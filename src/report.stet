@@ -1,7 +1,6 @@
 // Words what the breakers did.
 import unicode
 import ./reduce { Disagreement }
-import ./settings { Settings }
 import ./shadow { Seen, Step }
 import ./state { State }
 
@@ -42,12 +41,12 @@ table lateness(for_old: Bool, for_new: Bool) -> Str {
 
 // Shows the reduced trace, with what each breaker does at every step. All but the events is in
 // comments, so the whole text can be replayed.
-pub fn disagreement(settings: Settings, number: Int, found: Disagreement) -> Text {
-  Disagreement { step, reduced } = found
+pub fn disagreement(number: Int, found: Disagreement) -> Text {
+  step = found.step
   disputed = step.event else panic("a disagreement is about a call's start")
   var rows: List<List<Text>> = [["# reduced trace", "#", "old", "new"]]
   var before = (State.closed, State.closed)
-  for shown in shadow.run(settings, reduced) {
+  for shown in found.replay {
     line = shown.event?.line() else "# {shown.at}"
     rows.push([line, "#", reaction(shown.legacy, before.0), reaction(shown.replacement, before.1)])
     before = (shown.legacy.state, shown.replacement.state)

@@ -1,3 +1,4 @@
+import ./settings { Settings }
 import ./shadow
 import ./trace
 
