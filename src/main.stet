@@ -31,11 +31,15 @@ data Traffic {
 Command is cli.Cli
 
 fn read_trace(file: cli.FileOrDash) -> Trace {
+  claim if succeeds { trace.is_valid(result) }
+
   reader = io.reader_or_stdin(file.path())
   trace.parse(reader.read_all())
 }
 
 fn compare(settings: Settings, events: [Event]) -> u8 {
+  proved require trace.is_valid(events)
+
   steps = shadow.run(settings, events)
   io.write_stdout(report.timelines(steps))
   disagreements = reduce.disagreements(settings, steps)

@@ -3,7 +3,7 @@ import ./breaker { Breaker, Ticket }
 import ./old_breaker { OldBreaker }
 import ./settings { Millis, Settings }
 import ./state { State }
-import ./trace { Event }
+import ./trace { Event, is_valid }
 
 // What an event was to one breaker. A reply is late if the breaker has opened since it admitted the
 // call. If it refused the call, the reply never comes, and it's `idle`.
@@ -52,6 +52,9 @@ spec fn Step.was_seen(self) -> Bool {
 
 // Returns a step for each event, and for each cool-down that ends by the time of the last one.
 pub fn run(settings: Settings, events: [Event]) -> List<Step> {
+  // The Go clock mustn't go backward, and a call that started twice would lose a ticket.
+  proved require is_valid(events)
+
   claim events_of(result) == events
   claim every step in result { step.answers_only_starts() and step.was_seen() }
 
