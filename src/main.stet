@@ -3,7 +3,7 @@ import cli
 import io
 import system
 import ./breaker { Breaker }
-import ./reduce
+import ./reduce { Disagreement }
 import ./report
 import ./rolling { Window }
 import ./settings { Settings }
@@ -40,13 +40,34 @@ fn read_trace(file: cli.FileOrDash) -> Trace {
 fn compare(settings: Settings, events: [Event]) -> u8 {
   proved require trace.is_valid(events)
 
+  // Every disagreement in the run is printed, and the exit code says whether there was one.
+  claim if succeeds {
+    any shadow.run(used, given) returned run {
+      used == settings
+        and given == events
+        and result == (if reduce.disputes(run).is_empty() { 0 } else { 1 })
+        and any print_disagreements(found) returned _ {
+          found.map(one => one.step) == reduce.disputes(run)
+        }
+    }
+  }
+
   steps = shadow.run(settings, events)
   io.write_stdout(report.timelines(steps))
   disagreements = reduce.disagreements(settings, steps)
-  for index, found in disagreements { io.write_stdout("\n{report.disagreement(index + 1, found)}") }
-
+  print_disagreements(disagreements)
   io.write_stdout("\n{report.summary(steps)}")
   if disagreements.is_empty() { 0 } else { 1 }
+}
+
+fn print_disagreements(disagreements: [Disagreement]) {
+  claim if succeeds {
+    every index, found in disagreements {
+      io.write_stdout("\n{report.disagreement(index + 1, found)}") returned _
+    }
+  }
+
+  for index, found in disagreements { io.write_stdout("\n{report.disagreement(index + 1, found)}") }
 }
 
 fn perform(command: Command) -> u8 {

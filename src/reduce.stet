@@ -10,13 +10,13 @@ pub type Disagreement {
   pub readonly reduced: Trace,
   pub readonly replay: List<Step>,  // what the breakers do with the reduced trace
 }
-  claim is_valid(@reduced)
+  claim is_valid(@reduced) and @step.event is not none
   claim events_of(@replay) == @reduced and @replay.last() == @step
 
 // Replays the reduced trace, since the search for it takes on trust that the Go code always gives
 // the same answers.
 fn Disagreement.confirm(settings: Settings, step: Step, take reduced: Trace) -> Disagreement {
-  proved require is_valid(reduced)
+  proved require is_valid(reduced) and step.event is not none
   claim result.step == step and result.reduced == old reduced and was_replayed(settings, result)
 
   replay = shadow.run(settings, reduced)

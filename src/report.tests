@@ -1,3 +1,4 @@
+import ./samples { busy_trace, small_settings }
 import ./settings { Settings }
 import ./shadow
 import ./trace
@@ -17,4 +18,34 @@ test "a summary groups its digits" {
   events = trace.parse(List.filled_by(1000, call => "0 start {call}\n").join(""))
   expect summary(shadow.run(Settings {}, events))
     == "Of 1,000 calls, old admitted 1,000 and new admitted 1,000. They disagreed about 0.\n"
+}
+
+test "a printed disagreement reads back as its reduced trace, and says who admitted the call" {
+  var by_old = 0, by_new = 0
+  for seed in 0..40 {
+    settings = small_settings(u32(seed))
+    for found in reduce.disagreements(settings, shadow.run(settings, busy_trace(u32(seed), 50))) {
+      printed = disagreement(7, found)
+      events = trace.parse(printed)
+      expect events == found.reduced
+
+      disputed = try events.last()
+      Step { legacy, replacement, .. } = found.step
+      (old_verb, new_verb) = if legacy.part == :admitted {
+        by_old += 1
+        ("admitted", "refused")
+      } else {
+        by_new += 1
+        ("refused", "admitted")
+      }
+
+      expect printed.lines()[..2] == [
+        "# Disagreement 7: call {disputed.call} at {disputed.at} ms",
+        "# Old {old_verb} it while {legacy.state.label}, "
+          + "and new {new_verb} it while {replacement.state.label}.",
+      ]
+    }
+  }
+
+  expect by_old >= 10 and by_new >= 10
 }
