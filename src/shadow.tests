@@ -99,9 +99,7 @@ fn Model.judge(edit self, event: Event) {
   }
 }
 
-test "both breakers match a model, and differ only in heeding late replies" (seed: u32) {
-  settings = small_settings(seed)
-  events = busy_trace(seed, 150)
+fn check_against_models(settings: Settings, events: [Event]) {
   var legacy = Model { settings, heeds_late_replies: true }
   var replacement = Model { settings, heeds_late_replies: false }
   steps = run(settings, events)
@@ -115,6 +113,29 @@ test "both breakers match a model, and differ only in heeding late replies" (see
     expect step.legacy == legacy.step(step.at, step.event)
     expect step.replacement == replacement.step(step.at, step.event)
   }
+}
+
+test "both breakers match a model, and differ only in heeding late replies" (seed: u32) {
+  check_against_models(small_settings(seed), busy_trace(seed, 150))
+}
+
+test "both breakers match the model over centuries" (seed: u32) {
+  scale = settings.max_millis / 300  // A busy trace of this size lasts at most 300 ms.
+  small = small_settings(seed)
+  check_against_models(
+    Settings {
+      ..small,
+      bucket_ms: small.bucket_ms * scale,
+      cool_down_ms: small.cool_down_ms * scale,
+    },
+    busy_trace(seed, 150).map(event => Event { ..event, at: event.at * scale }),
+  )
+}
+
+test "both breakers match the model at every failure percentage" {
+  percent = each(1..=100)
+  settings = Settings { ..small_settings(u32(percent)), failure_percent: percent, buckets: 20 }
+  check_against_models(settings, busy_trace(u32(percent), 150))
 }
 
 // The rules in NOTES.md, by how each can be broken.
