@@ -46,6 +46,11 @@ pub type Breaker {
     passed <= @issued - @late_below - @trials.count(number => number >= @late_below)
   }
 
+  // Only a reply opens or closes it, or counts as a trial.
+  claim every method except [finish, open] {
+    @phase == old @phase and @late_below == old @late_below
+  }
+
 pub fn Breaker.new(settings: Settings) -> Breaker {
   claim result.settings == settings and result.phase == :closed and result.trials.is_empty()
 

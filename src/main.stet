@@ -16,6 +16,9 @@ claim never uses Window.new except [Breaker.new]
 claim never uses Window.record except [Breaker.finish]
 claim never uses Window.reset except [Breaker.finish]
 
+// Nor does anything else open the replacement.
+claim never uses Breaker.open except [Breaker.finish]
+
 // Gives the old Go circuit breaker and its replacement the same trace, and compares them.
 type Command =
   // compare them on a trace from a file, or - for standard input
