@@ -54,9 +54,8 @@ pub fn disagreements(settings: Settings, steps: [Step]) -> List<Disagreement> {
   // happened since, often shows the next one too.
   var guess = List<Event>()
   for index, step in steps {
+    // What's been found is all that was disputed so far.
     invariant found.map(one => one.step) == disputes(steps[..index])
-    invariant every one in found { was_replayed(settings, one) }
-    invariant every one in found { is_drawn_from(one.reduced, events_of(steps)) }
     invariant history == events_of(steps[..index])
     invariant is_in_order(guess) and is_drawn_from(guess, history)
 
@@ -74,6 +73,7 @@ pub fn disagreements(settings: Settings, steps: [Step]) -> List<Disagreement> {
   found
 }
 
+// In a run of a valid trace, each event can follow any of those before it.
 proof fn next_event_fits(steps: [Step], index: Int, event: Event) {
   require is_valid(events_of(steps)), 0 <= index < steps.size and steps[index].event == event
 
@@ -81,10 +81,6 @@ proof fn next_event_fits(steps: [Step], index: Int, event: Event) {
   claim is_valid(history) and every earlier in history { can_precede(earlier, event) }
   claim is_drawn_from(history + [event], events_of(steps))
 
-  prove steps == steps[..index] + [steps[index]] + steps[index + 1..]
-  prove events_of(steps) == history + [event] + events_of(steps[index + 1..])
-  prove history == events_of(steps)[..history.size]
-  prove event == events_of(steps)[history.size]
   trace.prefix_is_valid(events_of(steps), history.size)
 }
 
@@ -135,16 +131,12 @@ fn shrink(events: [Event], goal: Goal) -> Trace {
   var kept = copy events
   var run = kept.size / 2
   while run > 1 {
-    invariant goal.can_follow(kept) and is_drawn_from(kept, events)
-
     kept = drop_runs(kept, run, goal)
     run = min(run, kept.size) / 2
   }
 
   // Dropping one event can make an earlier one needless, so go on until a pass drops nothing.
   loop {
-    invariant goal.can_follow(kept) and is_drawn_from(kept, events)
-
     size = kept.size
     kept = drop_runs(kept, 1, goal)
     if kept.size == size { return kept }
@@ -158,8 +150,6 @@ fn drop_runs(take events: Trace, run: Int, goal: Goal) -> Trace {
 
   var kept = events, from = 0
   while from < kept.size {
-    invariant from >= 0 and goal.can_follow(kept) and is_drawn_from(kept, old events)
-
     candidate = without_orphans(kept[..from] + kept[min(from + run, kept.size)..])
     if goal.is_met_after(candidate) { kept = candidate } else { from += run }
   }

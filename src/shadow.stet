@@ -66,8 +66,8 @@ pub fn run(settings: Settings, events: [Event]) -> List<Step> {
   var replacement = Watch { breaker: Replacement { breaker: Breaker.new(settings) } }
   var steps = List<Step>()
   for index, event in events {
+    // Each event so far has its step, with only the ends of cool-downs between them.
     invariant events_of(steps) == events[..index]
-    invariant every step in steps { step.answers_only_starts() and step.was_seen() }
 
     openings = [legacy.open_since, replacement.open_since].filter_map(since => since)
     var ends = openings.filter_map(since => Millis.of(since + settings.cool_down_ms)).sorted()

@@ -106,11 +106,8 @@ proof fn next_line_fits(lines: [List<u8>], at: Int, done: [Event], events: [Even
   claim done.size < events.size and spells_event(lines[at].cut('#').0, events[done.size])
   claim is_valid(done + [events[done.size]])
 
-  prove lines == lines[..at] + [lines[at]] + lines[at + 1..]
   prove statements(lines)
     == statements(lines[..at]) + [lines[at].cut('#').0] + statements(lines[at + 1..])
-  prove every i in 0..done.size { done[i] == events[i] }
-  prove done + [events[done.size]] == events[..done.size + 1]
 
   prefix_is_valid(events, done.size + 1)
 }

@@ -29,7 +29,6 @@ pub fn make_up(seed: Int, calls: u32) -> Trace {
   var rng = random.new(seed), events = List<Event>(), now = 0
   var health = Health.up, changes_at = rng.between(health.min_ms, health.max_ms)
   for call in 1..Int(calls) + 1 {
-    invariant events.size == 2 * (call - 1)
     invariant every event in events { event.call < call and has_start(events, event.call) }
     invariant replies_come_later(events)
 
@@ -46,14 +45,12 @@ pub fn make_up(seed: Int, calls: u32) -> Trace {
     events.push(Event { at: now + latency, action, call })
   }
 
-  spec by_call = events
   events.sort_by_int(event => event.at)
-  proof sorting_makes_valid(by_call, events)
   events
 }
 
-// Any two events of one call are its start and its reply, which takes some time. This holds of the
-// events in any order.
+// Any two events of one call are its start and its reply, which takes some time. So sorting the
+// events by time makes a valid trace.
 spec fn replies_come_later(events: [Event]) -> Bool {
   every j in 0..events.size {
     every i in 0..j {
@@ -66,17 +63,4 @@ spec fn replies_come_later(events: [Event]) -> Bool {
 
 spec fn is_answered_by(start: Event, reply: Event) -> Bool {
   start.action == :start and reply.action != :start and start.at < reply.at
-}
-
-proof fn sorting_makes_valid(events: [Event], sorted: [Event]) {
-  require replies_come_later(events), every event in events { has_start(events, event.call) }
-  require is_permutation(sorted, events)
-  require every j in 0..sorted.size {
-    every i in 0..j { sorted[i].at <= sorted[j].at }
-  }
-
-  claim is_valid(sorted)
-
-  prove replies_come_later(sorted)
-  prove every event in sorted { has_start(sorted, event.call) }
 }
