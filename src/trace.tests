@@ -5,6 +5,11 @@ test "a trace may have comments, blank lines, ties and calls that never reply" {
   expect format(events) == "0 start 7\n0 start 2\n15 fail 2\n15 start 3\n20 ok 3\n"
 }
 
+test "a comment ends with its line, even if that ends in CR alone" {
+  expect format(parse("# An outage\r0 start 1\r5 fail 1\r")) == "0 start 1\n5 fail 1\n"
+  expect format(parse("0 start 1  # slow\r5 fail 1\n")) == "0 start 1\n5 fail 1\n"
+}
+
 expect parse("").is_empty()
 expect parse("9223372036854 start 9223372036854775807").size == 1
 
