@@ -47,6 +47,8 @@ pub fn Event.line(self) -> Text { "{@at} {@action.name} {@call}" }
 
 pub fn format(trace: [Event]) -> Text { trace.map(event => "{event.line()}\n").join("") }
 
+const line_ends = ascii_set("\r\n")
+
 // The lines that say something, without their comments.
 spec fn statements(lines: [List<u8>]) -> [List<u8>] {
   lines.map(line => line.cut('#').0).filter(content => content.trim().size > 0)
@@ -66,8 +68,8 @@ spec fn spells(lines: [List<u8>], events: [Event]) -> Bool {
 }
 
 pub fn parse(text: [u8]) -> Trace {
-  // No event is lost, changed, moved or made up.
-  spec lines = text.parts('\n')
+  // No event is lost, changed, moved or made up, however its line ends.
+  spec lines = text.split_in(line_ends)
   claim if succeeds { is_valid(result) and spells(lines, result) }
 
   // No valid trace is refused.

@@ -34,3 +34,26 @@ test problem_in {
   "10 fail 2"                    => (2, :not_outstanding)
   "10 ok 1\n10 fail 1"           => (3, :not_outstanding)
 }
+
+table LineEnd | bytes: Str {
+  lf          | "\n"
+  cr_lf       | "\r\n"
+  cr          | "\r"
+}
+
+test "a trace reads the same, and a refusal names its line, however each line ends" (
+  lines: List<(LineEnd, Bool)>,
+) {
+  var text = "", events = List<Event>()
+  for index, (end, has_event) in lines {
+    if has_event {
+      events.push(Event { at: 10, action: :start, call: index + 2 })
+      text.add("10 start {index + 2} ")
+    }
+
+    text.add("# a note{end.bytes}")
+  }
+
+  expect parse(text) == events
+  expect problem_in("{text}10 start\r\n") == (lines.size + 2, :bad_line)
+}
