@@ -77,12 +77,10 @@ pub fn parse(text: [u8]) -> Trace {
     if is_valid(events) and spells(lines, events) { succeeds }
   }
 
-  var builder = Builder {}, line_number = 0
-  for line in text.split('\n') {
-    invariant 0 <= line_number <= lines.size and _rest.remaining() == lines[line_number..]
-    invariant spells(lines[..line_number], builder.events)
+  var builder = Builder {}
+  for index, line in text.split_in(line_ends) {
+    invariant spells(lines[..index], builder.events)
 
-    line_number += 1
     (content, _) = line.cut('#')
     if content.trim().is_empty() { continue }
     prove every events: Trace {
@@ -92,13 +90,21 @@ pub fn parse(text: [u8]) -> Trace {
           and is_valid(builder.events + [next])
       }
     } by {
-      next_line_fits(lines, line_number - 1, builder.events, events)
+      next_line_fits(lines, index, builder.events, events)
     }
 
-    builder.add(parse_event(content)) catch problem { fail InvalidLine { line_number, problem } }
+    builder.add(parse_event(content)) catch problem {
+      fail InvalidLine { line_number: line_number_of(text, index), problem }
+    }
   }
 
   builder.events
+}
+
+// Splitting at `line_ends` leaves an empty part inside each CR LF, which is no line to a person.
+fn line_number_of(text: [u8], part: Int) -> Int {
+  start = text.split_in(line_ends)[..part].sum(earlier => earlier.size + 1)
+  text[..start].replace("\r\n", "\n").count(byte => line_ends.has(byte)) + 1
 }
 
 // If the lines spell a valid trace, the next one to be read has an event that can follow the rest.
