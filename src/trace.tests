@@ -10,6 +10,12 @@ test "a comment ends with its line, even if that ends in CR alone" {
   expect format(parse("0 start 1  # slow\r5 fail 1\n")) == "0 start 1\n5 fail 1\n"
 }
 
+test "a byte-order mark is skipped at the start, and refused anywhere else" {
+  expect format(parse("\u{feff}{each("", "# An outage\r\n")}0 start 1\r\n")) == "0 start 1\n"
+  expect parse("\u{feff}0 start 1\r\n0\r\n") fails InvalidLine { line_number: 2, .. }
+  expect problem_in("\u{feff}10 ok 1") == (2, :bad_time)
+}
+
 expect parse("").is_empty()
 expect parse("9223372036854 start 9223372036854775807").size == 1
 
