@@ -48,6 +48,7 @@ pub fn Event.line(self) -> Text { "{@at} {@action.name} {@call}" }
 pub fn format(trace: [Event]) -> Text { trace.map(event => "{event.line()}\n").join("") }
 
 const line_ends = ascii_set("\r\n")
+const byte_order_mark = "\u{feff}"
 
 // The lines that say something, without their comments.
 spec fn statements(lines: [List<u8>]) -> [List<u8>] {
@@ -69,7 +70,7 @@ spec fn spells(lines: [List<u8>], events: [Event]) -> Bool {
 
 pub fn parse(text: [u8]) -> Trace {
   // No event is lost, changed, moved or made up, however its line ends.
-  spec lines = text.split_in(line_ends)
+  spec lines = (text.strip_prefix(byte_order_mark) else text).split_in(line_ends)
   claim if succeeds { is_valid(result) and spells(lines, result) }
 
   // No valid trace is refused.
