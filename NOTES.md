@@ -32,7 +32,8 @@
 - A breaker never sees the reply to a call that it refused. The report shows that as `-`.
 - In a trace, a call starts once and replies at most once. Time can't go backward, or past what Go's
   `time.Duration` holds, which is about 292 years. A trace that breaks these is refused whole.
-- A trace's lines may end in LF, CR LF or CR.
+- A trace's lines may end in LF, CR LF or CR, and a UTF-8 byte-order mark at its start is
+  skipped.
 - "The same disagreement" means the same call at the same time, with each breaker giving the same
   answer in the same state. The reduced trace may get there by another late reply than the full
   trace did, and needn't be the shortest possible.

@@ -78,8 +78,9 @@ pub fn parse(text: [u8]) -> Trace {
     if is_valid(events) and spells(lines, events) { succeeds }
   }
 
+  body = text.strip_prefix(byte_order_mark) else text
   var builder = Builder {}
-  for index, line in text.split_in(line_ends) {
+  for index, line in body.split_in(line_ends) {
     invariant spells(lines[..index], builder.events)
 
     (content, _) = line.cut('#')
@@ -95,7 +96,7 @@ pub fn parse(text: [u8]) -> Trace {
     }
 
     builder.add(parse_event(content)) catch problem {
-      fail InvalidLine { line_number: line_number_of(text, index), problem }
+      fail InvalidLine { line_number: line_number_of(body, index), problem }
     }
   }
 
