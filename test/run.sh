@@ -32,5 +32,9 @@ expect_text out "They disagreed about $(grep -c '^# Disagreement' out)."
 expect_exit 0 replay long --min-results 1000
 expect_text out 'Of 100,000 calls, old admitted 100,000 and new admitted 100,000.'
 
+# The first disagreement doesn't wait for the other 20,000 or so, which take minutes to reduce.
+timeout 60 "$PROGRAM" run --calls 100000 2> err | grep -q '^# Disagreement 1:' ||
+  { echo "no disagreement was printed within a minute: $(cat err)"; exit 1; }
+
 expect_exit 2 replay missing
 expect_text err 'no such file or folder'
