@@ -55,12 +55,23 @@ fn compare(settings: Settings, events: [Event]) -> u8 {
     }
   }
 
+  // Reducing can take minutes, so whatever has been found is printed before it goes on.
+  claim before reduce.reduce(_, _, _) {
+    every Disagreement.confirm returned found { was_printed(found) }
+  }
+
   steps = shadow.run(settings, events)
   io.write_stdout(report.timelines(steps))
   disagreements = reduce.disagreements(settings, steps)
   print_disagreements(disagreements)
   io.write_stdout("\n{report.summary(steps)}")
   if disagreements.is_empty() { 0 } else { 1 }
+}
+
+spec fn was_printed(found: Disagreement) -> Bool {
+  any report.disagreement(_, worded) returned text {
+    worded == found and io.write_stdout("\n{text}") returned _
+  }
 }
 
 fn print_disagreements(disagreements: [Disagreement]) {
