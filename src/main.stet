@@ -3,11 +3,11 @@ import cli
 import io
 import system
 import ./breaker { Breaker }
-import ./reduce { Disagreement }
+import ./reduce { Disagreement, Reducer }
 import ./report
 import ./rolling { Window }
 import ./settings { Settings }
-import ./shadow
+import ./shadow { Step, events_of }
 import ./trace { Event, InvalidLine, Trace }
 import ./traffic
 
@@ -48,11 +48,35 @@ fn compare(settings: Settings, events: [Event]) -> u8 {
     any shadow.run(used, given) returned run {
       used == settings
         and given == events
-        and result == (if reduce.disputes(run).is_empty() { 0 } else { 1 })
-        and any print_disagreements(found) returned _ {
-          found.map(one => one.step) == reduce.disputes(run)
-        }
+        and result == (if disputes(run).is_empty() { 0 } else { 1 })
+        and print_disagreements(settings, run) returned _
     }
+  }
+
+  steps = shadow.run(settings, events)
+  io.write_stdout(report.timelines(steps))
+  printed = print_disagreements(settings, steps)
+  io.write_stdout("\n{report.summary(steps)}")
+  if printed == 0 { 0 } else { 1 }
+}
+
+// Returns how many there were.
+fn print_disagreements(settings: Settings, steps: [Step]) -> Int {
+  proved require trace.is_valid(events_of(steps))
+  proved require every step in steps { step.answers_only_starts() }
+
+  // Each one is printed once, in order, and nothing else is.
+  claim if succeeds {
+    result == disputes(steps).size and print_disagreement.calls.size == result
+  }
+
+  claim before print_disagreement(number, found) {
+    number == print_disagreement.calls.size + 1 and disputes(steps).get(number - 1) == found.step
+  }
+
+  // Its reduced trace has been replayed by then, and has no event but the full trace's.
+  claim before print_disagreement(_, found) {
+    reduce.was_replayed(settings, found) and reduce.is_drawn_from(found.reduced, events_of(steps))
   }
 
   // Reducing can take minutes, so whatever has been found is printed before it goes on.
@@ -60,13 +84,24 @@ fn compare(settings: Settings, events: [Event]) -> u8 {
     every Disagreement.confirm returned found { was_printed(found) }
   }
 
-  steps = shadow.run(settings, events)
-  io.write_stdout(report.timelines(steps))
-  disagreements = reduce.disagreements(settings, steps)
-  print_disagreements(disagreements)
-  io.write_stdout("\n{report.summary(steps)}")
-  if disagreements.is_empty() { 0 } else { 1 }
+  var reducer = Reducer.new(settings), printed = 0
+  for index, step in steps {
+    // What's been printed is all that was disputed so far.
+    invariant printed == print_disagreement.calls.size and printed == disputes(steps[..index]).size
+    invariant reducer.settings == settings and reducer.history == events_of(steps[..index])
+    invariant every Disagreement.confirm returned found { was_printed(found) }
+
+    proof next_step_fits(steps, index)
+    found = reducer.follow(step) else continue
+    prove disputes(steps) == disputes(steps[..index]) + [step] + disputes(steps[index + 1..])
+    printed += 1
+    print_disagreement(printed, found)
+  }
+
+  printed
 }
+
+spec fn disputes(steps: [Step]) -> [Step] { steps.filter(step => reduce.is_disputed(step)) }
 
 spec fn was_printed(found: Disagreement) -> Bool {
   any report.disagreement(_, worded) returned text {
@@ -74,14 +109,21 @@ spec fn was_printed(found: Disagreement) -> Bool {
   }
 }
 
-fn print_disagreements(disagreements: [Disagreement]) {
-  claim if succeeds {
-    every index, found in disagreements {
-      io.write_stdout("\n{report.disagreement(index + 1, found)}") returned _
-    }
-  }
+// In a run of a valid trace, the events up to any step make a valid trace too.
+proof fn next_step_fits(steps: [Step], index: Int) {
+  require trace.is_valid(events_of(steps)), 0 <= index < steps.size
 
-  for index, found in disagreements { io.write_stdout("\n{report.disagreement(index + 1, found)}") }
+  spec so_far = events_of(steps[..index + 1])
+  claim so_far == events_of(steps[..index]) + events_of([steps[index]])
+  claim trace.is_valid(so_far) and reduce.is_drawn_from(so_far, events_of(steps))
+
+  trace.prefix_is_valid(events_of(steps), so_far.size)
+}
+
+fn print_disagreement(number: Int, found: Disagreement) {
+  claim if succeeds { was_printed(found) }
+
+  io.write_stdout("\n{report.disagreement(number, found)}")
 }
 
 fn perform(command: Command) -> u8 {

@@ -24,67 +24,54 @@ fn Disagreement.confirm(settings: Settings, step: Step, take reduced: Trace) -> 
   Disagreement { step, reduced, replay }
 }
 
-spec fn was_replayed(settings: Settings, found: Disagreement) -> Bool {
+pub spec fn was_replayed(settings: Settings, found: Disagreement) -> Bool {
   any shadow.run(used, events) returned steps {
     used == settings and events == found.reduced and steps == found.replay
   }
 }
 
-// The steps at which one breaker admitted a call and the other refused it.
-pub spec fn disputes(steps: [Step]) -> [Step] {
-  steps.filter(step => {
-    (step.legacy.part, step.replacement.part) is (:admitted, :refused) | (:refused, :admitted)
-  })
+// One breaker admitted a call, and the other refused it.
+pub spec fn is_disputed(step: Step) -> Bool {
+  (step.legacy.part, step.replacement.part) is (:admitted, :refused) | (:refused, :admitted)
 }
 
-// Finds every disagreement in the steps of a shadow run, and reduces the trace for each.
-pub fn disagreements(settings: Settings, steps: [Step]) -> List<Disagreement> {
-  proved require is_valid(events_of(steps)), every step in steps { step.answers_only_starts() }
-
-  // Each one is found once, in order, and nothing else is.
-  claim result.map(one => one.step) == disputes(steps)
-  claim every one in result { was_replayed(settings, one) }
-
-  // Reducing makes up no event.
-  claim every one in result { is_drawn_from(one.reduced, events_of(steps)) }
-
-  var found = List<Disagreement>(), history = List<Event>()
+// Follows the steps of a shadow run, and reduces the trace for each disagreement as it comes.
+pub type Reducer {
+  pub readonly settings: Settings,
+  pub readonly history: Trace = [],
 
   // Disagreements come in runs with one cause. So the last one's reduced trace, and all that has
   // happened since, often shows the next one too.
-  var guess = List<Event>()
-  for index, step in steps {
-    // What's been found is all that was disputed so far.
-    invariant found.map(one => one.step) == disputes(steps[..index])
-    invariant history == events_of(steps[..index])
-    invariant is_in_order(guess) and is_drawn_from(guess, history)
+  guess: List<Event> = [],
+}
+  claim is_valid(@history) and is_in_order(@guess) and is_drawn_from(@guess, @history)
 
-    event = step.event else continue
-    proof next_event_fits(steps, index, event)
-    if step.is_disagreement() {
-      guess = reduce(history, guess, Goal { settings, step, start: event })
-      found.push(Disagreement.confirm(settings, step, guess + [event]))
-    }
+pub fn Reducer.new(settings: Settings) -> Reducer { Reducer { settings } }
 
-    history.push(event)
-    guess.push(event)
+// Takes the run's next step, and returns its disagreement if it has one.
+pub fn Reducer.follow(edit self, step: Step) -> Disagreement? {
+  proved require step.answers_only_starts() and is_valid(@history + events_of([step]))
+
+  claim @history == old @history + events_of([step]) and @settings == old @settings
+  claim (result is not none) == is_disputed(step)
+  claim if result is some(found) { found.step == step and was_replayed(@settings, found) }
+
+  // Reducing makes up no event.
+  claim if result is some(found) { is_drawn_from(found.reduced, @history) }
+
+  event = try step.event
+  var found: Disagreement? = none
+  if step.is_disagreement() {
+    @guess = reduce(@history, @guess, Goal { settings: @settings, step, start: event })
+    found = Disagreement.confirm(@settings, step, @guess + [event])
   }
 
+  @history.push(event)
+  @guess.push(event)
   found
 }
 
-// In a run of a valid trace, each event can follow any of those before it.
-proof fn next_event_fits(steps: [Step], index: Int, event: Event) {
-  require is_valid(events_of(steps)), 0 <= index < steps.size and steps[index].event == event
-
-  spec history = events_of(steps[..index])
-  claim is_valid(history) and every earlier in history { can_precede(earlier, event) }
-  claim is_drawn_from(history + [event], events_of(steps))
-
-  trace.prefix_is_valid(events_of(steps), history.size)
-}
-
-spec fn is_drawn_from(part: [Event], whole: [Event]) -> Bool {
+pub spec fn is_drawn_from(part: [Event], whole: [Event]) -> Bool {
   every event in part { whole.has(event) }
 }
 

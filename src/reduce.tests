@@ -1,4 +1,4 @@
-import ./samples { busy_trace, small_settings }
+import ./samples { busy_trace, disagreements, small_settings }
 
 test "bystanders, and replies that don't matter, are dropped" {
   events = trace.parse("""

@@ -1,4 +1,4 @@
-import ./samples { busy_trace, small_settings }
+import ./samples { busy_trace, disagreements, small_settings }
 import ./settings { Settings }
 import ./shadow
 import ./trace
@@ -24,7 +24,7 @@ test "a printed disagreement reads back as its reduced trace, and says who admit
   var by_old = 0, by_new = 0
   for seed in 0..40 {
     settings = small_settings(u32(seed))
-    for found in reduce.disagreements(settings, shadow.run(settings, busy_trace(u32(seed), 50))) {
+    for found in disagreements(settings, shadow.run(settings, busy_trace(u32(seed), 50))) {
       printed = disagreement(7, found)
       events = trace.parse(printed)
       expect events == found.reduced

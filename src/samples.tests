@@ -1,6 +1,8 @@
 // Small settings and busy traces, for tests in which the breakers should change state often.
 import random
+import ./reduce { Disagreement, Reducer }
 import ./settings { Settings }
+import ./shadow { Step }
 import ./trace { Action, Event, Trace }
 
 pub fn small_settings(seed: u32) -> Settings {
@@ -31,4 +33,9 @@ pub fn busy_trace(seed: u32, size: Size) -> Trace {
   }
 
   events
+}
+
+pub fn disagreements(settings: Settings, steps: [Step]) -> List<Disagreement> {
+  var reducer = Reducer.new(settings)
+  steps.filter_map(step => reducer.follow(step))
 }
