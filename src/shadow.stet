@@ -58,6 +58,15 @@ pub fn run(settings: Settings, events: [Event]) -> List<Step> {
   claim events_of(result) == events
   claim every step in result { step.answers_only_starts() and step.was_seen() }
 
+  // Each breaker is given the events once, in order, and no others.
+  claim before Watch<OldBreaker>.give(_, given) {
+    events.get(Watch<OldBreaker>.give.calls.size) == given
+  }
+
+  claim before Watch<Replacement>.give(_, given) {
+    events.get(Watch<Replacement>.give.calls.size) == given
+  }
+
   // Both breakers have the same settings.
   claim before OldBreaker.new(given) { given == settings }
   claim before Breaker.new(given) { given == settings }
@@ -68,6 +77,8 @@ pub fn run(settings: Settings, events: [Event]) -> List<Step> {
   for index, event in events {
     // Each event so far has its step, with only the ends of cool-downs between them.
     invariant events_of(steps) == events[..index]
+    invariant Watch<OldBreaker>.give.calls.size == index
+    invariant Watch<Replacement>.give.calls.size == index
 
     openings = [legacy.open_since, replacement.open_since].filter_map(since => since)
     var ends = openings.filter_map(since => Millis.of(since + settings.cool_down_ms)).sorted()
