@@ -21,7 +21,6 @@ claim never uses Breaker.open except [Breaker.finish]
 
 // Gives the old Go circuit breaker and its replacement the same trace, and compares them.
 type Command =
-  // compare them on a trace from a file, or - for standard input
   | run(Traffic, Settings)                   // compare them on a made-up trace
   | replay(trace: cli.FileOrDash, Settings)  // compare them on a file's trace, or - for stdin
   | trace(Traffic)                           // print a made-up trace, to edit and replay
