@@ -3,13 +3,26 @@
 ## Open questions about the spec
 - **Does a failed trial need "the required number of results" to reopen the breaker?** We say no.
   That number guards the step from closed to open. One failed trial sends a half-open breaker back
-  to open, since it never closed and the outage is the same one.
+  to open, since it never closed and the outage is the same one. In the old breaker, one late
+  failure does that too.
 - **Is a trial still outstanding after the breaker reopens or closes?** We say yes, in both
   breakers: it holds its place until it replies, because the service is still working on it. So
   trials that never reply can keep a breaker half-open for good. Callers need their own timeouts.
+  In a 400 s trace where one call in 20 never replied, both breakers were stuck after 40 s. The
+  alternative is a time limit on trials, after which one counts as failed.
 - **What about late replies other than a successful trial?** The spec only rules that one out. The
   replacement ignores every reply to a call made before it last opened, so a late failure can't
   reopen it, and neither kind enters the rolling counts once it has closed again.
+- **Must a reduced trace show the same cause as the full one?** We say no: it only has to end in the
+  same disagreement. So it can blame the wrong reply. `run --seed 19` blames the late failure of call
+  34, which both breakers refused in the full run. Over seeds 1 to 100, 13% of reduced traces show a
+  late reply that the old breaker never saw as late in the full run, and 4% show no other. The
+  alternative is to keep only late replies that were late in the full run. In a model of today's
+  search, that took 6 times the work for 1,000 calls, and 39 times for 4,000.
+- **How fast must reducing be?** We accept minutes for a long trace or a large window (README.md has
+  figures), to keep the Go code in its sandbox and leave nothing to spare in a reduced trace. With
+  `trusted` for `sandboxed` in package.stet, one such run took 8 s in place of 29 s, but then the
+  proofs rest on the Go code behaving.
 
 ## Rules that must always hold
 1. Neither breaker goes from closed to open on fewer than the required number of results.
@@ -35,6 +48,5 @@
 - A trace's lines may end in LF, CR LF or CR, and a UTF-8 byte-order mark at its start is
   skipped.
 - "The same disagreement" means the same call at the same time, with each breaker giving the same
-  answer in the same state. The reduced trace may get there by another late reply than the full
-  trace did, and needn't be the shortest possible.
+  answer in the same state. The reduced trace needn't be the shortest possible.
 - A made-up trace depends only on `--seed` and `--calls`, and not on the breakers' settings.
