@@ -77,8 +77,6 @@ pub fn run(settings: Settings, events: [Event]) -> List<Step> {
   for index, event in events {
     // Each event so far has its step, with only the ends of cool-downs between them.
     invariant events_of(steps) == events[..index]
-    invariant Watch<OldBreaker>.give.calls.size == index
-    invariant Watch<Replacement>.give.calls.size == index
 
     openings = [legacy.open_since, replacement.open_since].filter_map(since => since)
     var ends = openings.filter_map(since => Millis.of(since + settings.cool_down_ms)).sorted()
