@@ -1,4 +1,5 @@
 import ./samples { busy_trace, disagreements, small_settings }
+import ./traffic
 
 test "bystanders, and replies that don't matter, are dropped" {
   events = trace.parse("""
@@ -75,4 +76,13 @@ test "a cause that's far back in the trace is found" {
   events = trace.parse("{outage}{refused}{recovery}")
   found = disagreements(settings, shadow.run(settings, events))
   expect found.map(one => trace.format(one.reduced)) == [outage + recovery]
+}
+
+test "seed 19 doesn't blame call 34, which both breakers refused" {
+  steps = shadow.run(Settings {}, traffic.make_up(19, traffic.default_calls))
+  found = disagreements(Settings {}, steps)
+  expect found[..2].map(one => one.step.at) == [8519, 8579]
+  for one in found {
+    expect not one.replay.any(step => step.legacy.part == :late_reply and step.event?.call == 34)
+  }
 }
