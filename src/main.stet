@@ -7,7 +7,7 @@ import ./reduce { Disagreement, Reducer }
 import ./report
 import ./rolling { Window }
 import ./settings { Settings }
-import ./shadow { Step, events_of }
+import ./shadow { Step, events_of, late_for_old }
 import ./trace { Event, InvalidLine, Trace }
 import ./traffic
 
@@ -76,6 +76,11 @@ fn print_disagreements(settings: Settings, steps: [Step]) -> Int {
   // Its reduced trace has been replayed by then, and has no event but the full trace's.
   claim before print_disagreement(_, found) {
     reduce.was_replayed(settings, found) and reduce.is_drawn_from(found.reduced, events_of(steps))
+  }
+
+  // Each reply that it shows as late for the old breaker was late for it in the full run.
+  claim before print_disagreement(_, found) {
+    reduce.is_drawn_from(late_for_old(found.replay), late_for_old(steps))
   }
 
   // Reducing can take minutes, so whatever has been found is printed before it goes on.

@@ -30,7 +30,12 @@ fn is_subsequence(part: [Event], whole: [Event]) -> Bool {
   matched == part.size
 }
 
-fn check_reduction(settings: Settings, events: [Event], found: Disagreement) {
+fn late_replies(steps: [Step]) -> Set<Event> {
+  Set.of(steps.filter(step => step.legacy.part == :late_reply).filter_map(step => step.event))
+}
+
+// `late` has the replies that were late for the old breaker in the run of all the events.
+fn check_reduction(settings: Settings, events: [Event], late: Set<Event>, found: Disagreement) {
   Disagreement { step, reduced, .. } = found
   expect is_subsequence(reduced, events)
   replayed = shadow.run(settings, trace.parse(trace.format(reduced)))
@@ -38,17 +43,19 @@ fn check_reduction(settings: Settings, events: [Event], found: Disagreement) {
 
   // The breakers differ only over late replies, so there has to be one.
   expect replayed.any(earlier => earlier.legacy.part == :late_reply)
+  expect late.has_all(late_replies(replayed))
 
   for dropped in reduced[..reduced.size - 1] {
     rest = reduced.filter(event => {
       if dropped.action == :start { event.call != dropped.call } else { event != dropped }
     })
 
-    expect shadow.run(settings, rest).last() != step
+    without = shadow.run(settings, rest)
+    expect without.last() != step or not late.has_all(late_replies(without))
   }
 }
 
-test "each disagreement gets a trace that shows it, and has nothing to spare" {
+test "each disagreement gets a trace that shows it, with real late replies and nothing to spare" {
   set_time_limit(120s)
   var total = 0
   for seed in 0..60 {
@@ -60,7 +67,7 @@ test "each disagreement gets a trace that shows it, and has nothing to spare" {
       (step.legacy.part, step.replacement.part) is (:admitted, :refused) | (:refused, :admitted)
     })
 
-    for one in found { check_reduction(settings, events, one) }
+    for one in found { check_reduction(settings, events, late_replies(steps), one) }
     total += found.size
   }
 

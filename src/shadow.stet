@@ -28,6 +28,11 @@ pub fn Step.is_disagreement(self) -> Bool {
 // The events of a run, without the ends of its cool-downs.
 pub spec fn events_of(steps: [Step]) -> [Event] { steps.filter_map(step => step.event) }
 
+// The replies of a run that were late for the old breaker.
+pub spec fn late_for_old(steps: [Step]) -> [Event] {
+  events_of(steps.filter(step => step.legacy.part == :late_reply))
+}
+
 // Each breaker admits or refuses at a call's start, and at no other step.
 pub spec fn Step.answers_only_starts(self) -> Bool {
   is_start = @event is some(event) and event.action == :start
