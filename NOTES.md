@@ -13,12 +13,6 @@
 - **What about late replies other than a successful trial?** The spec only rules that one out. The
   replacement ignores every reply to a call made before it last opened, so a late failure can't
   reopen it, and neither kind enters the rolling counts once it has closed again.
-- **Must a reduced trace show the same cause as the full one?** We say no: it only has to end in the
-  same disagreement. So it can blame the wrong reply. `run --seed 19` blames the late failure of call
-  34, which both breakers refused in the full run. Over seeds 1 to 100, 13% of reduced traces show a
-  late reply that the old breaker never saw as late in the full run, and 4% show no other. The
-  alternative is to keep only late replies that were late in the full run. In a model of today's
-  search, that took 6 times the work for 1,000 calls, and 39 times for 4,000.
 - **How fast must reducing be?** We accept minutes for a long trace or a large window (README.md has
   figures), to keep the Go code in its sandbox and leave nothing to spare in a reduced trace. With
   `trusted` for `sandboxed` in package.stet, one such run took 8 s in place of 29 s, but then the
@@ -33,6 +27,8 @@
    nothing.
 5. Every disagreement about admitting a call is reported, and its reduced trace shows the same
    disagreement when it's replayed.
+6. Every reply that a reduced trace shows as late for the old breaker was late for the old breaker
+   in the full run.
 
 ## Other rules
 - A closed breaker checks its window after every result, even a success. It opens when the window
@@ -48,5 +44,5 @@
 - A trace's lines may end in LF, CR LF or CR, and a UTF-8 byte-order mark at its start is
   skipped.
 - "The same disagreement" means the same call at the same time, with each breaker giving the same
-  answer in the same state. The reduced trace needn't be the shortest possible.
+  answer in the same state.
 - A made-up trace depends only on `--seed` and `--calls`, and not on the breakers' settings.

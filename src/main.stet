@@ -93,6 +93,7 @@ fn print_disagreements(settings: Settings, steps: [Step]) -> Int {
     // What's been printed is all that was disputed so far.
     invariant printed == print_disagreement.calls.size and printed == disputes(steps[..index]).size
     invariant reducer.settings == settings and reducer.history == events_of(steps[..index])
+    invariant every reply in reducer.late { late_for_old(steps).has(reply) }
     invariant every Disagreement.confirm returned found { was_printed(found) }
 
     proof next_step_fits(steps, index)

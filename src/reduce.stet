@@ -1,10 +1,11 @@
 // Cuts a trace down to what it takes to show a disagreement.
 import ./settings { Settings }
-import ./shadow { Step, events_of }
+import ./shadow { Step, events_of, late_for_old }
 import ./trace { Event, Trace, can_precede, has_start, is_in_order, is_valid }
 
 // `reduced` ends with the start of the disputed call, which each breaker treats just as it did in
-// `step`. That's no longer so if any one of its other calls or replies is left out.
+// `step`, and each of its replies that's late for the old breaker was so in the full run. One or
+// the other no longer holds if any one of its other calls or replies is left out.
 pub type Disagreement {
   pub readonly step: Step,
   pub readonly reduced: Trace,
@@ -15,13 +16,16 @@ pub type Disagreement {
 
 // Replays the reduced trace, since the search for it takes on trust that the Go code always gives
 // the same answers.
-fn Disagreement.confirm(settings: Settings, step: Step, take reduced: Trace) -> Disagreement {
-  proved require is_valid(reduced) and step.event is not none
-  claim result.step == step and result.reduced == old reduced and was_replayed(settings, result)
+fn Disagreement.confirm(goal: Goal, take reduced: Trace) -> Disagreement {
+  proved require is_valid(reduced) and goal.step.event is not none
+  claim result.step == goal.step and result.reduced == old reduced
+  claim was_replayed(goal.settings, result)
+  claim every reply in late_for_old(result.replay) { goal.late.has(reply) }
 
-  replay = shadow.run(settings, reduced)
-  if replay.last() != step { panic("a reduced trace doesn't show its disagreement") }
-  Disagreement { step, reduced, replay }
+  replay = shadow.run(goal.settings, reduced)
+  if replay.last() != goal.step { panic("a reduced trace doesn't show its disagreement") }
+  if not goal.falsely_late(replay).is_empty() { panic("a reduced trace makes up a late reply") }
+  Disagreement { step: goal.step, reduced, replay }
 }
 
 pub spec fn was_replayed(settings: Settings, found: Disagreement) -> Bool {
@@ -39,6 +43,7 @@ pub spec fn is_disputed(step: Step) -> Bool {
 pub type Reducer {
   pub readonly settings: Settings,
   pub readonly history: Trace = [],
+  pub readonly late: Set<Event> = Set(),  // the replies in it that were late for the old breaker
 
   // Disagreements come in runs with one cause. So the last one's reduced trace, and all that has
   // happened since, often shows the next one too.
@@ -59,13 +64,24 @@ pub fn Reducer.follow(edit self, step: Step) -> Disagreement? {
   // Reducing makes up no event.
   claim if result is some(found) { is_drawn_from(found.reduced, @history) }
 
+  // Nor does it make a reply late for the old breaker.
+  claim if result is some(found) {
+    every reply in late_for_old(found.replay) { @late.has(reply) }
+  }
+
+  claim every reply: Event {
+    @late.has(reply) == ((old @late).has(reply) or late_for_old([step]).has(reply))
+  }
+
   event = try step.event
   var found: Disagreement? = none
   if step.is_disagreement() {
-    @guess = reduce(@history, @guess, Goal { settings: @settings, step, start: event })
-    found = Disagreement.confirm(@settings, step, @guess + [event])
+    goal = Goal { settings: @settings, step, start: event, late: @late }
+    @guess = reduce(@history, @guess, goal)
+    found = Disagreement.confirm(goal, @guess + [event])
   }
 
+  if step.legacy.part == :late_reply { @late.add(event) }
   @history.push(event)
   @guess.push(event)
   found
@@ -75,8 +91,9 @@ pub spec fn is_drawn_from(part: [Event], whole: [Event]) -> Bool {
   every event in part { whole.has(event) }
 }
 
-// The step that a reduced trace has to end in, and the start of its disputed call.
-data Goal { settings: Settings, step: Step, start: Event }
+// The step that a reduced trace has to end in, and the start of its disputed call. Only the replies
+// in `late` may be late for the old breaker on the way.
+data Goal { settings: Settings, step: Step, start: Event, late: read Set<Event> }
 
 spec fn Goal.can_follow(self, events: [Event]) -> Bool {
   @start.action == :start
@@ -84,10 +101,27 @@ spec fn Goal.can_follow(self, events: [Event]) -> Bool {
     and every event in events { can_precede(event, @start) }
 }
 
-fn Goal.is_met_after(self, events: [Event]) -> Bool {
-  proved require @can_follow(events)
+// The replies that are late for the old breaker in this replay, and weren't in the full run.
+fn Goal.falsely_late(self, replay: [Step]) -> List<Event> {
+  late_steps = replay.filter(step => step.legacy.part == :late_reply)
+  late_steps.filter_map(step => step.event).filter(reply => not @late.has(reply))
+}
 
-  shadow.run(@settings, events + [@start]).last() == @step
+// Returns `events` if they meet the goal. If they only miss it by falsely late replies, it tries
+// again without those calls. Most cuts in a long trace make some bystander's reply late, so giving
+// up on them all would make reducing many times slower.
+fn Goal.attempt(self, take events: Trace) -> Trace? {
+  proved require @can_follow(events)
+  claim if result is some(met) { @can_follow(met) and is_drawn_from(met, old events) }
+
+  var kept = events
+  loop {
+    replay = shadow.run(@settings, kept[..] + [@start])
+    if replay.last() != @step { return none }
+    blamed = Set.of(@falsely_late(replay).map(reply => reply.call))
+    if blamed.is_empty() { return kept }
+    kept = kept.filter(event => not blamed.has(event.call))
+  }
 }
 
 // Shrinks the guess or the latest part of the history, if one of them meets the goal. Starting
@@ -96,13 +130,12 @@ fn reduce(history: [Event], guess: [Event], goal: Goal) -> Trace {
   proved require goal.can_follow(history), is_in_order(guess), is_drawn_from(guess, history)
   claim goal.can_follow(result) and is_drawn_from(result, history)
 
-  by_guess = without_orphans(guess)
-  if goal.is_met_after(by_guess) { return shrink(by_guess, goal) }
+  if goal.attempt(without_orphans(guess)) is some(by_guess) { return shrink(by_guess, goal) }
 
   var size = 64
   while size < history.size {
     latest = without_orphans(history.last_items(size))
-    if goal.is_met_after(latest) { return shrink(latest, goal) }
+    if goal.attempt(latest) is some(by_latest) { return shrink(by_latest, goal) }
     size *= 2
   }
 
@@ -138,7 +171,7 @@ fn drop_runs(take events: Trace, run: Int, goal: Goal) -> Trace {
   var kept = events, from = 0
   while from < kept.size {
     candidate = without_orphans(kept[..from] + kept[min(from + run, kept.size)..])
-    if goal.is_met_after(candidate) { kept = candidate } else { from += run }
+    if goal.attempt(candidate) is some(shorter) { kept = shorter } else { from += run }
   }
 
   kept

@@ -93,3 +93,24 @@ test "seed 19 doesn't blame call 34, which both breakers refused" {
     expect not one.replay.any(step => step.legacy.part == :late_reply and step.event?.call == 34)
   }
 }
+
+// This is what keeps long traces quick to reduce.
+test "an attempt goes on without a falsely late call, unless the disagreement needs it" {
+  settings = Settings { min_results: 1, max_trials: 1, trials_to_close: 1 }
+  events = trace.parse("""
+    0 start 1
+    0 start 2
+    0 start 3
+    1 fail 2
+    2 ok 3
+    1500 ok 1
+    1501 start 4
+    """)
+  start = Event { at: 1502, action: :start, call: 5 }
+  step = try shadow.run(settings, events + [start]).last()
+  decider = Set.of([Event { at: 1500, action: :ok, call: 1 }])
+  bystander = Set.of([Event { at: 2, action: :ok, call: 3 }])
+  expect Goal { settings, step, start, late: decider }.attempt(events)
+    == events.filter(event => event.call != 3)
+  expect Goal { settings, step, start, late: bystander }.attempt(events) is none
+}
