@@ -1,22 +1,7 @@
 # Notes
 
 ## Open questions about the spec
-- **Does a failed trial need "the required number of results" to reopen the breaker?** We say no.
-  That number guards the step from closed to open. One failed trial sends a half-open breaker back
-  to open, since it never closed and the outage is the same one. In the old breaker, one late
-  failure does that too.
-- **Is a trial still outstanding after the breaker reopens or closes?** We say yes, in both
-  breakers: it holds its place until it replies, because the service is still working on it. So
-  trials that never reply can keep a breaker half-open for good. Callers need their own timeouts.
-  In a 400 s trace where one call in 20 never replied, both breakers were stuck after 40 s. The
-  alternative is a time limit on trials, after which one counts as failed.
-- **What about late replies other than a successful trial?** The spec only rules that one out. The
-  replacement ignores every reply to a call made before it last opened, so a late failure can't
-  reopen it, and neither kind enters the rolling counts once it has closed again.
-- **How fast must reducing be?** We accept minutes for a long trace or a large window (README.md has
-  figures), to keep the Go code in its sandbox and leave nothing to spare in a reduced trace. With
-  `trusted` for `sandboxed` in package.stet, one such run took 8 s in place of 29 s, but then the
-  proofs rest on the Go code behaving.
+None.
 
 ## Rules that must always hold
 1. Neither breaker goes from closed to open on fewer than the required number of results.
@@ -31,6 +16,13 @@
    in the full run.
 
 ## Other rules
+- The required number of results guards only the step from closed to open. One failed trial reopens
+  a half-open breaker, and in the old one so does one late failure.
+- In both breakers, a trial holds its place until it replies, with no time limit, even if the breaker
+  reopens or closes meanwhile.
+- The replacement ignores every late reply, failures too. So a late failure can't reopen it, and
+  neither kind enters the rolling counts once it has closed again.
+- The Go code stays in its sandbox, though reducing is slower for it.
 - A closed breaker checks its window after every result, even a success. It opens when the window
   has `--min-results` results and at least `--failure-percent` of them are failures.
 - The window's buckets are counted from 0 ms, and results expire a whole bucket at a time. Closing
