@@ -10,10 +10,14 @@ None.
    successful trial.
 4. An open breaker lets nothing through until its cool-down is over, and a closed one refuses
    nothing.
-5. Every disagreement about admitting a call is reported, and its reduced trace shows the same
-   disagreement when it's replayed.
+5. The full report has every disagreement about admitting a call. A reduced trace, printed alone or
+   in the full report, shows the same disagreement when it's replayed.
 6. Every reply that a reduced trace shows as late for the old breaker was late for the old breaker
    in the full run.
+7. Every disagreement belongs to exactly one split and is counted once in that split's `Only` lines,
+   so that these add up to the summary's number.
+8. Every reply that the overview names was late for the old breaker in the full run, and reached it
+   while it wasn't open.
 
 ## Other rules
 - The required number of results guards only the step from closed to open. One failed trial reopens
@@ -38,3 +42,12 @@ None.
 - "The same disagreement" means the same call at the same time, with each breaker giving the same
   answer in the same state.
 - A made-up trace depends only on `--seed` and `--calls`, and not on the breakers' settings.
+- Unless one is under way, a split begins at an event that leaves the breakers in different states,
+  or at a call that they disagree about. It ends at the next event that leaves both closed.
+- A split names the late replies that the old breaker was counting as it began, that event included:
+  those since it turned half-open, or if it was closed, those still in its window.
+- The overview's times in each state stop at the trace's last event.
+- Counts and durations have thousands commas. Times, and the numbers that name calls, splits and
+  disagreements, don't. So a refusal reads `no disagreement 2000: the run has 1,500`.
+- `--overview` reduces nothing, and takes time in proportion to the trace. `--disagreement N` reduces
+  only the Nth.
