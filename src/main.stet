@@ -6,7 +6,7 @@ import ./breaker { Breaker }
 import ./reduce { Disagreement, Reducer }
 import ./report
 import ./rolling { Window }
-import ./settings { Settings }
+import ./settings { Positive, Settings }
 import ./shadow { Step, events_of, late_for_old }
 import ./trace { Event, InvalidLine, Trace }
 import ./traffic
@@ -21,16 +21,23 @@ claim never uses Breaker.open except [Breaker.finish]
 
 // Gives the old Go circuit breaker and its replacement the same trace, and compares them.
 type Command =
-  | run(Traffic, Settings)                   // compare them on a made-up trace
-  | replay(trace: cli.FileOrDash, Settings)  // compare them on a file's trace, or - for stdin
-  | trace(Traffic)                           // print a made-up trace, to edit and replay
+  | run(Traffic, Settings, View)                   // compare them on a made-up trace
+  | replay(trace: cli.FileOrDash, Settings, View)  // compare them on a file's trace, or - for stdin
+  | trace(Traffic)                                 // print a made-up trace, to edit and replay
 
 data Traffic {
   seed: Int = 1,                       // chooses the trace
   calls: u32 = traffic.default_calls,  // calls in the trace
 }
 
+// What to print in place of the full report.
+data View {
+  disagreement: Positive?,  // print just the disagreement with this number
+}
+
 Command is cli.Cli
+
+data NoSuchDisagreement { number: Int, total: Int }
 
 fn read_trace(file: cli.FileOrDash) -> Trace {
   claim if succeeds { trace.is_valid(result) }
@@ -131,10 +138,37 @@ fn print_disagreement(number: Int, found: Disagreement) {
   io.write_stdout("\n{report.disagreement(number, found)}")
 }
 
+// Prints one disagreement, by its number in the full report.
+fn print_alone(settings: Settings, steps: [Step], number: Positive) {
+  index = find_disagreement(steps, number)
+  var reducer = Reducer.after(settings, steps[..index])
+  found = reducer.follow(steps[index]) else panic("a disputed step has a disagreement")
+  io.write_stdout(report.disagreement(number, found))
+}
+
+// Returns the index of its step.
+fn find_disagreement(steps: [Step], number: Positive) -> Int {
+  var total = 0
+  for index, step in steps {
+    if step.is_disagreement() { total += 1 }
+    if total == number { return index }
+  }
+
+  fail NoSuchDisagreement { number, total }
+}
+
+fn show(view: View, settings: Settings, events: [Event]) -> u8 {
+  proved require trace.is_valid(events)
+
+  number = view.disagreement else return compare(settings, events)
+  print_alone(settings, shadow.run(settings, events), number)
+  1
+}
+
 fn perform(command: Command) -> u8 {
   match command {
-    :run(wanted, settings) => compare(settings, traffic.make_up(wanted.seed, wanted.calls))
-    :replay(file, settings) => compare(settings, read_trace(file))
+    :run(wanted, settings, view) => show(view, settings, traffic.make_up(wanted.seed, wanted.calls))
+    :replay(file, settings, view) => show(view, settings, read_trace(file))
     :trace(wanted) => {
       io.write_stdout(trace.format(traffic.make_up(wanted.seed, wanted.calls)))
       0
@@ -147,6 +181,9 @@ fn main() -> u8 {
   perform(command) catch e {
     message = match e {
       InvalidLine(invalid) => "line {invalid.line_number}: {invalid.problem.message}"
+      NoSuchDisagreement(asked) => {
+        "no disagreement {asked.number}: the run has {asked.total.with_commas()}"
+      }
       io.Error(reason) => "{reason}"
     }
 

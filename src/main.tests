@@ -269,3 +269,62 @@ test "a failure that the old breaker heard in time isn't shown as late" with sce
     """
   check_replay("--min-results 2", input, printed)
 }
+
+// With these settings, the trace has three disagreements in two splits.
+const hasty = "--min-results 1 --trials-to-close 1"
+const two_splits = """
+  0 start 1
+  100 start 2
+  200 fail 2
+  1300 fail 1
+  1400 start 3
+  1500 start 4
+  1600 fail 4
+  2700 start 5
+  2800 ok 5
+  2900 start 6
+  3000 fail 6
+  4100 start 7
+  4200 start 8
+  4300 ok 7
+  4400 ok 8
+  """
+
+test "one disagreement is printed on request, and nothing else" with scenarios {
+  printed = """
+    # Disagreement 2: call 4 at 1500 ms
+    # Old refused it while open, and new admitted it while half-open.
+    # reduced trace  #  old                   new
+    0 start 1        #  admitted              admitted
+    100 start 2      #  admitted              admitted
+    200 fail 2       #  reply, now open       reply, now open
+    # 1200           #  now half-open         now half-open
+    1300 fail 1      #  late reply, now open  late reply
+    1500 start 4     #  refused               admitted
+
+    """
+  check_replay("--disagreement 2 {hasty}", two_splits, printed)
+}
+
+test "a disagreement has the same number alone as in the full report" with scenarios {
+  number = each(1..=3)
+  with_tool(() => {
+    full = run_command("replay - {hasty}", input: two_splits)
+    alone = run_command("replay - {hasty} --disagreement {number}", input: two_splits)
+    expect alone.exit_code == 1 and alone.stdout.starts_with("# Disagreement {number}: ")
+    expect full.stdout.contains(alone.stdout.lines()[..2].join("\n"))
+  })
+}
+
+test "a disagreement that the run doesn't have is refused" with scenarios {
+  with_tool(() => {
+    expect run_command("replay - --disagreement 4 {hasty}", input: two_splits)
+      == trouble("no disagreement 4: the run has 3")
+    expect run_command("run --calls 0 --disagreement 1000")
+      == trouble("no disagreement 1000: the run has 0")
+    for number in [0, -1] {
+      expect run_command("run --disagreement {number}")
+        == trouble("--disagreement must be at least 1 (see --help)")
+    }
+  })
+}

@@ -53,6 +53,19 @@ pub type Reducer {
 
 pub fn Reducer.new(settings: Settings) -> Reducer { Reducer { settings } }
 
+// Joins a run after these first steps of it, and reduces none of their disagreements.
+pub fn Reducer.after(settings: Settings, steps: [Step]) -> Reducer {
+  Reducer {
+    settings,
+    history: steps.filter_map(step => step.event),
+    late: Set.of(late_replies_in(steps)),
+  }
+}
+
+fn late_replies_in(steps: [Step]) -> List<Event> {
+  steps.filter(step => step.legacy.part == :late_reply).filter_map(step => step.event)
+}
+
 // Takes the run's next step, and returns its disagreement if it has one.
 pub fn Reducer.follow(edit self, step: Step) -> Disagreement? {
   proved require step.answers_only_starts() and is_valid(@history + events_of([step]))
@@ -103,8 +116,7 @@ spec fn Goal.can_follow(self, events: [Event]) -> Bool {
 
 // The replies that are late for the old breaker in this replay, and weren't in the full run.
 fn Goal.falsely_late(self, replay: [Step]) -> List<Event> {
-  late_steps = replay.filter(step => step.legacy.part == :late_reply)
-  late_steps.filter_map(step => step.event).filter(reply => not @late.has(reply))
+  late_replies_in(replay).filter(reply => not @late.has(reply))
 }
 
 // Returns `events` if they meet the goal. If they only miss it by falsely late replies, it tries

@@ -74,6 +74,24 @@ test "each disagreement gets a trace that shows it, with real late replies and n
   expect total >= 100
 }
 
+test "a disagreement that's reduced alone keeps the same rules" {
+  set_time_limit(120s)
+  var total = 0
+  for seed in 60..90 {
+    settings = small_settings(u32(seed))
+    events = busy_trace(u32(seed), 100)
+    steps = shadow.run(settings, events)
+    index = steps.find_last_where(step => step.is_disagreement()) else continue
+    var reducer = Reducer.after(settings, steps[..index])
+    found = try reducer.follow(steps[index])
+    expect found.step == steps[index]
+    check_reduction(settings, events, late_replies(steps), found)
+    total += 1
+  }
+
+  expect total >= 10
+}
+
 test "a cause that's far back in the trace is found" {
   // The old breaker closes on call 1's reply. The new one waits for call 3, which never replies.
   outage = "0 start 1\n1 start 2\n2 fail 2\n"

@@ -25,6 +25,15 @@ for case in case*; do
   expect_text out "$(head -1 "$case" | cut -d: -f2)"
 done
 
+# So can each one that's printed alone, and it's the one that has its number in the full report.
+for case in case*; do
+  expect_exit 1 run --seed 2 --disagreement "${case#case}"
+  mv out alone
+  [ "$(head -2 alone)" = "$(head -2 "$case")" ] || { echo "$case alone: $(cat alone)"; exit 1; }
+  expect_exit 1 replay alone
+  expect_text out "$(head -1 alone | cut -d: -f2)"
+done
+
 # A long trace with many disagreements, and a very long one with none.
 expect_exit 1 run --calls 1000
 expect_text out "They disagreed about $(grep -c '^# Disagreement' out)."
@@ -35,6 +44,12 @@ expect_text out 'Of 100,000 calls, old admitted 100,000 and new admitted 100,000
 # The first disagreement doesn't wait for the other 20,000 or so, which take minutes to reduce.
 timeout 60 "$PROGRAM" run --calls 100000 2> err | grep -q '^# Disagreement 1:' ||
   { echo "no disagreement was printed within a minute: $(cat err)"; exit 1; }
+
+# Nor does one that's asked for wait for those before it.
+timeout 60 "$PROGRAM" run --calls 100000 --disagreement 24158 2> err | grep -q '^# Disagreement 24158:' ||
+  { echo "the last disagreement wasn't printed within a minute: $(cat err)"; exit 1; }
+expect_exit 2 run --calls 100000 --disagreement 24159
+expect_text err 'no disagreement 24159: the run has 24,158'
 
 expect_exit 2 replay missing
 expect_text err 'no such file or folder'
