@@ -1,0 +1,108 @@
+import ./rolling { Window }
+import ./samples { busy_trace, small_settings }
+import ./traffic
+
+// A slow model of the splits, which looks back or ahead through the run for each thing it needs.
+fn model_splits(settings: Settings, steps: [Step]) -> List<Split> {
+  var found = List<Split>(), under_way: Int? = none
+  for index, step in steps {
+    if step.event is none { continue }
+    states = (step.legacy.state, step.replacement.state)
+    if under_way is some(from) {
+      if states is (:closed, :closed) {
+        found.push(model_split(settings, steps, from, index))
+        under_way = none
+      }
+    } else if states.0 != states.1 or is_only_old(step) or is_only_new(step) {
+      under_way = index
+    }
+  }
+
+  if under_way is some(from) { found.push(model_split(settings, steps, from, steps.size)) }
+  found
+}
+
+fn is_only_old(step: Step) -> Bool {
+  step.legacy.part == :admitted and step.replacement.part == :refused
+}
+
+fn is_only_new(step: Step) -> Bool {
+  step.legacy.part == :refused and step.replacement.part == :admitted
+}
+
+fn model_split(settings: Settings, steps: [Step], from: Int, until: Int) -> Split {
+  Split {
+    from,
+    until,
+    late: model_late(settings, steps, from),
+    first_disagreement: steps[..from].count(step => is_only_old(step) or is_only_new(step)) + 1,
+    last_disagreement: steps[..until].count(step => is_only_old(step) or is_only_new(step)),
+    only_old: model_outcomes(steps, steps[from..until].filter(is_only_old)),
+    only_new: model_outcomes(steps, steps[from..until].filter(is_only_new)),
+  }
+}
+
+fn model_outcomes(steps: [Step], starts: [Step]) -> Outcomes {
+  calls = starts.filter_map(step => step.event?.call)
+  events = steps.filter_map(step => step.event).filter(event => calls.has(event.call))
+  ok = events.count(event => event.action == :ok)
+  failed = events.count(event => event.action == :fail)
+  Outcomes { ok, failed, unanswered: calls.size - ok - failed }
+}
+
+fn model_late(settings: Settings, steps: [Step], from: Int) -> List<Event> {
+  state = steps[from - 1].legacy.state
+  entered = (steps[..from].find_last_where(step => step.legacy.state != state) else -1) + 1
+  steps[entered + 1..from + 1]
+    .filter(step => step.legacy.part == :late_reply)
+    .filter_map(step => step.event)
+    .filter(reply => state == :half_open or go_window_keeps(settings, reply.at, steps[from].at))
+}
+
+// Asks the real Go window whether it still has a result that it got at `then`.
+fn go_window_keeps(settings: Settings, then: Millis, now: Millis) -> Bool {
+  var window = Window.new(settings.bucket_ms, settings.buckets)
+  _ = window.record(true, then)
+  window.record(false, now).successes == 1
+}
+
+fn check_splits(settings: Settings, events: [Event]) -> List<Split> {
+  steps = shadow.run(settings, events)
+  found = splits(settings, steps)
+  expect found == model_splits(settings, steps)
+  found
+}
+
+test "the splits of busy traces match a model" {
+  var found = List<Split>()
+  for seed in 0..400 {
+    found.append(check_splits(small_settings(u32(seed)), busy_trace(u32(seed), 200)))
+  }
+
+  expect found.count(split => split.late.is_empty()) >= 10
+  expect found.count(split => split.late.size > 1) >= 10
+  expect found.count(split => split.last_disagreement < split.first_disagreement) >= 10
+  expect found.count(split => split.only_old.unanswered + split.only_new.unanswered > 0) >= 10
+}
+
+test "the splits of made-up traffic match the model" (seed: Int) {
+  _ = check_splits(Settings {}, traffic.make_up(seed, traffic.default_calls))
+}
+
+test "a late reply that closed the old breaker isn't in its window" {
+  // Call 1 closes the old breaker and call 5 the new one, and so only the old window gets call 5.
+  events = trace.parse("""
+    0 start 1
+    0 start 2
+    0 start 3
+    0 fail 2
+    0 fail 3
+    1000 ok 1
+    1000 start 5
+    1000 ok 5
+    1000 start 6
+    1000 fail 6
+    """)
+  found = check_splits(Settings { min_results: 2, trials_to_close: 1 }, events)
+  expect found.map(split => trace.format(split.late)) == ["1000 ok 1\n", ""]
+}
