@@ -1,6 +1,6 @@
-// Works out where the breakers parted in a run.
+// Works out where the breakers parted in a run, and how each of them served its callers.
 import ./settings { Millis, Settings }
-import ./shadow { Step }
+import ./shadow { Seen, Step }
 import ./state { State }
 import ./trace { Action, Event }
 
@@ -102,4 +102,32 @@ fn outcomes(starts: [Step], replies: Map<Int, Action>) -> Outcomes {
   }
 
   Outcomes { ok, failed, unanswered }
+}
+
+// How one breaker served its callers over a whole run.
+pub data Totals {
+  admitted_failed: Int = 0,
+  refused_ok: Int = 0,
+  open_ms: Int = 0,
+  half_open_ms: Int = 0,
+}
+
+pub fn totals(steps: [Step], side: fn(Step) -> Seen) -> Totals {
+  var sum = Totals {}, state = State.closed, since = 0
+  for step in steps {
+    match state {
+      :closed => {}
+      :open => sum.open_ms += step.at - since
+      :half_open => sum.half_open_ms += step.at - since
+    }
+
+    // A breaker is idle at a reply exactly when it refused the call.
+    seen = side(step)
+    if step.event?.action == :fail and seen.part != :idle { sum.admitted_failed += 1 }
+    if step.event?.action == :ok and seen.part == :idle { sum.refused_ok += 1 }
+    state = seen.state
+    since = step.at
+  }
+
+  sum
 }

@@ -106,3 +106,32 @@ test "a late reply that closed the old breaker isn't in its window" {
   found = check_splits(Settings { min_results: 2, trials_to_close: 1 }, events)
   expect found.map(split => trace.format(split.late)) == ["1000 ok 1\n", ""]
 }
+
+// Goes call by call, and millisecond by millisecond.
+fn model_totals(events: [Event], steps: [Step], side: fn(Step) -> Seen) -> Totals {
+  states = List.filled_by(events.last()?.at else 0, ms => {
+    if steps.last_where(step => step.at <= ms) is some(step) {
+      side(step).state
+    } else {
+      State.closed
+    }
+  })
+
+  Totals {
+    admitted_failed: model_outcomes(
+      steps,
+      steps.filter(step => side(step).part == :admitted),
+    ).failed,
+    refused_ok: model_outcomes(steps, steps.filter(step => side(step).part == :refused)).ok,
+    open_ms: states.count(state => state == :open),
+    half_open_ms: states.count(state => state == :half_open),
+  }
+}
+
+test "each breaker's totals match a model" (seed: u32) {
+  events = busy_trace(seed, 150)
+  steps = shadow.run(small_settings(seed), events)
+  expect totals(steps, step => step.legacy) == model_totals(events, steps, step => step.legacy)
+  expect totals(steps, step => step.replacement)
+    == model_totals(events, steps, step => step.replacement)
+}
