@@ -3,6 +3,7 @@ import cli
 import io
 import system
 import ./breaker { Breaker }
+import ./overview
 import ./reduce { Disagreement, Reducer }
 import ./report
 import ./rolling { Window }
@@ -32,8 +33,9 @@ data Traffic {
 
 // What to print in place of the full report.
 data View {
+  overview: Bool,           // print just where the breakers part, and their totals
   disagreement: Positive?,  // print just the disagreement with this number
-}
+} where not overview or disagreement is none, "--overview can't be used with --disagreement"
 
 Command is cli.Cli
 
@@ -138,6 +140,12 @@ fn print_disagreement(number: Int, found: Disagreement) {
   io.write_stdout("\n{report.disagreement(number, found)}")
 }
 
+// Returns the exit code.
+fn print_overview(settings: Settings, steps: [Step]) -> u8 {
+  io.write_stdout(report.overview_of(steps, overview.splits(settings, steps)))
+  if steps.any(step => step.is_disagreement()) { 1 } else { 0 }
+}
+
 // Prints one disagreement, by its number in the full report.
 fn print_alone(settings: Settings, steps: [Step], number: Positive) {
   index = find_disagreement(steps, number)
@@ -159,6 +167,10 @@ fn find_disagreement(steps: [Step], number: Positive) -> Int {
 
 fn show(view: View, settings: Settings, events: [Event]) -> u8 {
   proved require trace.is_valid(events)
+
+  if view.overview {
+    return print_overview(settings, shadow.run(settings, events))
+  }
 
   number = view.disagreement else return compare(settings, events)
   print_alone(settings, shadow.run(settings, events), number)

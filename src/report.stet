@@ -1,5 +1,6 @@
 // Words what the breakers did.
 import unicode
+import ./overview { Outcomes, Split, Totals }
 import ./reduce { Disagreement }
 import ./shadow { Seen, Step }
 import ./state { State }
@@ -65,6 +66,52 @@ fn reaction(seen: Seen, before: State) -> Text {
   if seen.state == before { return seen.part.label }
   change = "now {seen.state.label}"
   if seen.part == :idle { change } else { "{seen.part.label}, {change}" }
+}
+
+// Shows each of the run's splits, then both breakers' totals, and then the summary.
+pub fn overview_of(steps: [Step], splits: [Split]) -> Text {
+  var blocks = ""
+  for index, split in splits { blocks.add("{split_block(index + 1, split, steps)}\n") }
+
+  """
+    {blocks}Old: {service(overview.totals(steps, step => step.legacy))}
+    New: {service(overview.totals(steps, step => step.replacement))}
+
+    {summary(steps)}
+    """
+}
+
+fn split_block(number: Int, split: Split, steps: [Step]) -> Text {
+  end = if steps.get(split.until) is some(step) { "{step.at} ms" } else { "the end" }
+  late = if split.late.is_empty() {
+    "none"
+  } else {
+    split.late.map(reply => reply.line()).join(", ")
+  }
+
+  """
+    Split {number}: {steps[split.from].at} ms to {end}
+    Late replies: {late}
+    Disagreements: {numbers(split.first_disagreement, split.last_disagreement)}
+    Only old admitted: {by_reply(split.only_old)}
+    Only new admitted: {by_reply(split.only_new)}
+
+    """
+}
+
+fn numbers(first: Int, last: Int) -> Text {
+  if last < first { "none" } else if last == first { "{first}" } else { "{first} to {last}" }
+}
+
+fn by_reply(calls: Outcomes) -> Text {
+  Outcomes { ok, failed, unanswered } = calls
+  "{ok.with_commas()} ok, {failed.with_commas()} failed, {unanswered.with_commas()} unanswered"
+}
+
+fn service(totals: Totals) -> Text {
+  Totals { admitted_failed, refused_ok, open_ms, half_open_ms } = totals
+  calls = "admitted {admitted_failed.with_commas()} failed, refused {refused_ok.with_commas()} ok"
+  "{calls}, open {open_ms.with_commas()} ms, half-open {half_open_ms.with_commas()} ms"
 }
 
 pub fn summary(steps: [Step]) -> Text {

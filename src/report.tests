@@ -20,6 +20,31 @@ test "a summary groups its digits" {
     == "Of 1,000 calls, old admitted 1,000 and new admitted 1,000. They disagreed about 0.\n"
 }
 
+test "an overview groups the digits of counts and durations, but not of times or numbers" {
+  steps = shadow.run(Settings {}, trace.parse("2000 start 1\n3000 start 2"))
+  split = Split {
+    from: 0,
+    until: 1,
+    late: [trace.Event { at: 1500, action: :ok, call: 4000 }],
+    first_disagreement: 1001,
+    last_disagreement: 7000,
+    only_old: Outcomes { ok: 1000, failed: 2000, unanswered: 3000 },
+    only_new: Outcomes { ok: 0, failed: 0, unanswered: 0 },
+  }
+
+  expect split_block(1000, split, steps).lines() == [
+    "Split 1000: 2000 ms to 3000 ms",
+    "Late replies: 1500 ok 4000",
+    "Disagreements: 1001 to 7000",
+    "Only old admitted: 1,000 ok, 2,000 failed, 3,000 unanswered",
+    "Only new admitted: 0 ok, 0 failed, 0 unanswered",
+  ]
+
+  totals = Totals { admitted_failed: 1000, refused_ok: 2000, open_ms: 3000, half_open_ms: 4000 }
+  expect service(totals)
+    == "admitted 1,000 failed, refused 2,000 ok, open 3,000 ms, half-open 4,000 ms"
+}
+
 test "a printed disagreement reads back as its reduced trace, and says who admitted the call" {
   var by_old = 0, by_new = 0
   for seed in 0..40 {

@@ -51,5 +51,12 @@ timeout 60 "$PROGRAM" run --calls 100000 --disagreement 24158 2> err | grep -q '
 expect_exit 2 run --calls 100000 --disagreement 24159
 expect_text err 'no disagreement 24159: the run has 24,158'
 
+# An overview reduces none of them, and its `Only` lines add up to the summary's number.
+timeout 20 "$PROGRAM" run --calls 100000 --overview > out 2> err || [ $? = 1 ] ||
+  { echo "no overview was printed within 20 seconds: $(cat err)"; exit 1; }
+expect_text out 'They disagreed about 24,158.'
+counted=$(tr -d , < out | awk '/^Only/ { n += $4 + $6 + $8 } END { print n }')
+[ "$counted" = 24158 ] || { echo "the overview counts $counted disagreements"; exit 1; }
+
 expect_exit 2 replay missing
 expect_text err 'no such file or folder'
