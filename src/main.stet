@@ -142,22 +142,75 @@ fn print_disagreement(number: Int, found: Disagreement) {
 
 // Returns the exit code.
 fn print_overview(settings: Settings, steps: [Step]) -> u8 {
+  proved require every step in steps { step.answers_only_starts() }
+  claim if succeeds {
+    result == if disputes(steps).is_empty() { 0 } else { 1 }
+  }
+
+  claim reduce.reduce never called
+
   io.write_stdout(report.overview_of(steps, overview.splits(settings, steps)))
   if steps.any(step => step.is_disagreement()) { 1 } else { 0 }
 }
 
 // Prints one disagreement, by its number in the full report.
 fn print_alone(settings: Settings, steps: [Step], number: Positive) {
+  proved require trace.is_valid(events_of(steps))
+  proved require every step in steps { step.answers_only_starts() }
+
+  claim before report.disagreement(shown, found) {
+    shown == number and disputes(steps).get(number - 1) == found.step
+  }
+
+  // It keeps the full report's rules for a reduced trace.
+  claim before report.disagreement(_, found) {
+    reduce.was_replayed(settings, found) and reduce.is_drawn_from(found.reduced, events_of(steps))
+  }
+
+  claim before report.disagreement(_, found) {
+    reduce.is_drawn_from(late_for_old(found.replay), late_for_old(steps))
+  }
+
+  claim if succeeds {
+    any report.disagreement returned text { io.write_stdout(text) returned _ }
+  }
+
+  // No other is reduced.
+  claim reduce.reduce.calls.size <= 1
+
   index = find_disagreement(steps, number)
+  proof next_step_fits(steps, index)
+  proof earlier_steps_fit(steps, index)
   var reducer = Reducer.after(settings, steps[..index])
+  prove every reply in reducer.late { late_for_old(steps).has(reply) }
   found = reducer.follow(steps[index]) else panic("a disputed step has a disagreement")
   io.write_stdout(report.disagreement(number, found))
 }
 
+// The steps before any other make a valid trace, and their late replies are the whole run's too.
+proof fn earlier_steps_fit(steps: [Step], index: Int) {
+  require trace.is_valid(events_of(steps)), 0 <= index < steps.size
+  claim trace.is_valid(events_of(steps[..index]))
+  claim reduce.is_drawn_from(late_for_old(steps[..index]), late_for_old(steps))
+
+  trace.prefix_is_valid(events_of(steps), events_of(steps[..index]).size)
+  prove late_for_old(steps) == late_for_old(steps[..index]) + late_for_old(steps[index..])
+}
+
 // Returns the index of its step.
 fn find_disagreement(steps: [Step], number: Positive) -> Int {
+  proved require every step in steps { step.answers_only_starts() }
+  claim succeeds == (number <= disputes(steps).size)
+  claim if succeeds {
+    0 <= result < steps.size and disputes(steps).get(number - 1) == steps[result]
+  }
+
   var total = 0
   for index, step in steps {
+    invariant total == disputes(steps[..index]).size and total < number
+
+    prove disputes(steps)
+      == disputes(steps[..index]) + disputes([step]) + disputes(steps[index + 1..])
     if step.is_disagreement() { total += 1 }
     if total == number { return index }
   }

@@ -1,4 +1,5 @@
 // Works out where the breakers parted in a run, and how each of them served its callers.
+import ./reduce { is_disputed }
 import ./settings { Millis, Settings }
 import ./shadow { Seen, Step }
 import ./state { State }
@@ -18,7 +19,63 @@ pub data Split {
   only_new: Outcomes,
 }
 
+spec fn Outcomes.total(self) -> Int { @ok + @failed + @unanswered }
+
+spec fn count_disputes(steps: [Step]) -> Int { steps.count(step => is_disputed(step)) }
+
+spec fn count_only_lines(found: [Split]) -> Int {
+  found.sum(split => split.only_old.total() + split.only_new.total())
+}
+
+spec fn are_apart(found: [Split]) -> Bool {
+  every j in 0..found.size {
+    every i in 0..j { found[i].until <= found[j].from }
+  }
+}
+
+spec fn covers(found: [Split], index: Int) -> Bool {
+  any split in found { split.from <= index < split.until }
+}
+
+// It has the numbers of the disagreements among its steps, and counts each of them once, for the
+// breaker that admitted the call.
+spec fn Split.counts_its_own(self, steps: [Step]) -> Bool {
+  @from < @until <= steps.size
+    and @first_disagreement == count_disputes(steps[..@from]) + 1
+    and @last_disagreement == count_disputes(steps[..@until])
+    and @only_old.total()
+      == steps[@from..@until].count(step => is_disputed(step) and step.legacy.part == :admitted)
+    and @only_new.total()
+      == steps[@from..@until].count(step => is_disputed(step) and step.legacy.part == :refused)
+}
+
+// The reply was late for the old breaker, and reached it while it wasn't open.
+spec fn was_heeded_late(steps: [Step], reply: Event) -> Bool {
+  any index in 0..steps.size {
+    steps[index].event == reply
+      and steps[index].legacy.part == :late_reply
+      and (index == 0 or steps[index - 1].legacy.state != :open)
+  }
+}
+
 pub fn splits(settings: Settings, steps: [Step]) -> List<Split> {
+  proved require every step in steps { step.answers_only_starts() }
+
+  // Every disagreement belongs to exactly one split.
+  claim are_apart(result)
+  claim every index in 0..steps.size {
+    if is_disputed(steps[index]) { covers(result, index) }
+  }
+
+  // It's counted once there, so that none is lost from the whole.
+  claim every split in result { split.counts_its_own(steps) }
+  claim count_only_lines(result) == count_disputes(steps)
+
+  // No reply is blamed that came in time, or that the old breaker never heard or ignored.
+  claim every split in result {
+    every reply in split.late { was_heeded_late(steps, reply) }
+  }
+
   replies = replies_by_call(steps)
   var found = List<Split>(), until = 0, numbered = 0
 
@@ -26,6 +83,21 @@ pub fn splits(settings: Settings, steps: [Step]) -> List<Split> {
   // state. It starts its count again whenever its state changes.
   var state = State.closed, counted = List<Event>()
   for index, step in steps {
+    // The splits so far have all the disagreements before `until`, and there's been none since.
+    invariant 0 <= until <= steps.size and numbered == count_disputes(steps[..until])
+    invariant index <= until or numbered == count_disputes(steps[..index])
+    invariant count_only_lines(found) == numbered and are_apart(found)
+    invariant every split in found { split.until <= until and split.counts_its_own(steps) }
+    invariant every earlier in 0..max(index, until) {
+      if is_disputed(steps[earlier]) { covers(found, earlier) }
+    }
+
+    invariant index == 0 or state == steps[index - 1].legacy.state
+    invariant every reply in counted { was_heeded_late(steps, reply) }
+    invariant every split in found {
+      every reply in split.late { was_heeded_late(steps, reply) }
+    }
+
     if step.event is some(event) {
       if step.legacy.part == :late_reply and state != :open { counted.push(event) }
       if index >= until and parts_breakers(step) {
@@ -69,6 +141,11 @@ fn split_from(
   numbered: Int,
   replies: Map<Int, Action>,
 ) -> Split {
+  proved require every step in steps { step.answers_only_starts() }
+  proved require from < steps.size and numbered == count_disputes(steps[..from])
+  claim result.from == from and result.late == late and result.counts_its_own(steps)
+  claim result.only_old.total() + result.only_new.total() == result.last_disagreement - numbered
+
   var until = from + 1
   while until < steps.size and not leaves_both_closed(steps[until]) { until += 1 }
 
@@ -90,6 +167,8 @@ fn replies_by_call(steps: [Step]) -> Map<Int, Action> {
 }
 
 fn outcomes(starts: [Step], replies: Map<Int, Action>) -> Outcomes {
+  claim result.total() == starts.size
+
   var ok = 0, failed = 0, unanswered = 0
   for step in starts {
     start = step.event else panic("a disagreement is about a call's start")

@@ -55,6 +55,10 @@ pub fn Reducer.new(settings: Settings) -> Reducer { Reducer { settings } }
 
 // Joins a run after these first steps of it, and reduces none of their disagreements.
 pub fn Reducer.after(settings: Settings, steps: [Step]) -> Reducer {
+  proved require is_valid(events_of(steps))
+  claim result.settings == settings and result.history == events_of(steps)
+  claim every reply: Event { result.late.has(reply) == late_for_old(steps).has(reply) }
+
   Reducer {
     settings,
     history: steps.filter_map(step => step.event),
