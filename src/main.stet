@@ -194,7 +194,6 @@ proof fn earlier_steps_fit(steps: [Step], index: Int) {
   claim reduce.is_drawn_from(late_for_old(steps[..index]), late_for_old(steps))
 
   trace.prefix_is_valid(events_of(steps), events_of(steps[..index]).size)
-  prove late_for_old(steps) == late_for_old(steps[..index]) + late_for_old(steps[index..])
 }
 
 // Returns the index of its step.

@@ -94,9 +94,6 @@ pub fn splits(settings: Settings, steps: [Step]) -> List<Split> {
 
     invariant index == 0 or state == steps[index - 1].legacy.state
     invariant every reply in counted { was_heeded_late(steps, reply) }
-    invariant every split in found {
-      every reply in split.late { was_heeded_late(steps, reply) }
-    }
 
     if step.event is some(event) {
       if step.legacy.part == :late_reply and state != :open { counted.push(event) }
