@@ -1,5 +1,5 @@
 // Cuts a trace down to what it takes to show a disagreement.
-import ./settings { Settings }
+import ./settings { Millis, Settings }
 import ./shadow { Step, events_of, late_for_old }
 import ./trace { Event, Trace, can_precede, has_start, is_in_order, is_valid }
 
@@ -10,13 +10,16 @@ pub type Disagreement {
   pub readonly step: Step,
   pub readonly reduced: Trace,
   pub readonly replay: List<Step>,  // what the breakers do with the reduced trace
+
+  // How much earlier to print it, if that was asked for. The times above are the full run's.
+  pub readonly moved_by: Millis?,
 }
   claim is_valid(@reduced) and @step.event is not none
   claim events_of(@replay) == @reduced and @replay.last() == @step
 
 // Replays the reduced trace, since the search for it takes on trust that the Go code always gives
 // the same answers.
-fn Disagreement.confirm(goal: Goal, take reduced: Trace) -> Disagreement {
+fn Disagreement.confirm(goal: Goal, take reduced: Trace, from_zero: Bool) -> Disagreement {
   proved require is_valid(reduced) and goal.step.event is not none
   claim result.step == goal.step and result.reduced == old reduced
   claim was_replayed(goal.settings, result)
@@ -25,7 +28,8 @@ fn Disagreement.confirm(goal: Goal, take reduced: Trace) -> Disagreement {
   replay = shadow.run(goal.settings, reduced)
   if replay.last() != goal.step { panic("a reduced trace doesn't show its disagreement") }
   if not goal.falsely_late(replay).is_empty() { panic("a reduced trace makes up a late reply") }
-  Disagreement { step: goal.step, reduced, replay }
+  moved_by: Millis? = if from_zero { goal.amount_to_move(reduced) } else { none }
+  Disagreement { step: goal.step, reduced, replay, moved_by }
 }
 
 pub spec fn was_replayed(settings: Settings, found: Disagreement) -> Bool {
@@ -42,6 +46,7 @@ pub spec fn is_disputed(step: Step) -> Bool {
 // Follows the steps of a shadow run, and reduces the trace for each disagreement as it comes.
 pub type Reducer {
   pub readonly settings: Settings,
+  pub readonly from_zero: Bool,  // whether to move each disagreement toward 0 ms
   pub readonly history: Trace = [],
   pub readonly late: Set<Event> = Set(),  // the replies in it that were late for the old breaker
 
@@ -51,16 +56,19 @@ pub type Reducer {
 }
   claim is_valid(@history) and is_in_order(@guess) and is_drawn_from(@guess, @history)
 
-pub fn Reducer.new(settings: Settings) -> Reducer { Reducer { settings } }
+pub fn Reducer.new(settings: Settings, from_zero: Bool = false) -> Reducer {
+  Reducer { settings, from_zero }
+}
 
 // Joins a run after these first steps of it, and reduces none of their disagreements.
-pub fn Reducer.after(settings: Settings, steps: [Step]) -> Reducer {
+pub fn Reducer.after(settings: Settings, steps: [Step], from_zero: Bool = false) -> Reducer {
   proved require is_valid(events_of(steps))
   claim result.settings == settings and result.history == events_of(steps)
   claim every reply: Event { result.late.has(reply) == late_for_old(steps).has(reply) }
 
   Reducer {
     settings,
+    from_zero,
     history: steps.filter_map(step => step.event),
     late: Set.of(late_replies_in(steps)),
   }
@@ -95,7 +103,7 @@ pub fn Reducer.follow(edit self, step: Step) -> Disagreement? {
   if step.is_disagreement() {
     goal = Goal { settings: @settings, step, start: event, late: @late }
     @guess = reduce(@history, @guess, goal)
-    found = Disagreement.confirm(goal, @guess + [event])
+    found = Disagreement.confirm(goal, @guess + [event], @from_zero)
   }
 
   if step.legacy.part == :late_reply { @late.add(event) }
@@ -138,6 +146,28 @@ fn Goal.attempt(self, take events: Trace) -> Trace? {
     if blamed.is_empty() { return kept }
     kept = kept.filter(event => not blamed.has(event.call))
   }
+}
+
+// Returns how much earlier a reduced trace can be, and still meet the goal. That's back to 0 ms if
+// possible. But the window's buckets are counted from 0 ms, so it can change which results are
+// counted together. Moving by whole buckets changes nothing.
+fn Goal.amount_to_move(self, reduced: [Event]) -> Millis {
+  proved require is_valid(reduced) and not reduced.is_empty()
+
+  first = reduced[0].at
+  if @is_met_earlier(reduced, first) { return first }
+
+  whole_buckets = first - first % @settings.bucket_ms
+  if @is_met_earlier(reduced, whole_buckets) { return whole_buckets }
+  panic("a reduced trace that's moved by whole buckets replays differently")
+}
+
+fn Goal.is_met_earlier(self, reduced: [Event], amount: Millis) -> Bool {
+  proved require is_valid(reduced) and every event in reduced { amount <= event.at }
+
+  moved = reduced.map(event => event.later_by(-amount))
+  replay = shadow.run(@settings, moved).map(step => step.later_by(amount))
+  replay.last() == @step and @falsely_late(replay).is_empty()
 }
 
 // Shrinks the guess or the latest part of the history, if one of them meets the goal. Starting

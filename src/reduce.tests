@@ -132,3 +132,63 @@ test "an attempt goes on without a falsely late call, unless the disagreement ne
     == events.filter(event => event.call != 3)
   expect Goal { settings, step, start, late: bystander }.attempt(events) is none
 }
+
+// Replays a reduced trace that much earlier, and compares it with the full run by call numbers.
+fn holds_earlier(settings: Settings, late: Set<Event>, found: Disagreement, amount: Int) -> Bool {
+  moved = found.reduced.map(event => Event { ..event, at: event.at - amount })
+  replayed = shadow.run(settings, moved)
+  last = replayed.last() else return false
+  (last.legacy, last.replacement) == (found.step.legacy, found.step.replacement)
+    and late_replies(replayed).all(reply => late.any(real => real.call == reply.call))
+}
+
+test "a reduced trace moves to 0 ms if it holds there, and otherwise by whole buckets" {
+  set_time_limit(120s)
+  var to_zero = 0, by_buckets = 0
+  for seed in 90..130 {
+    settings = small_settings(u32(seed))
+    steps = shadow.run(settings, busy_trace(u32(seed), 100))
+    late = late_replies(steps)
+    for found in disagreements(settings, steps, from_zero: true) {
+      amount = try found.moved_by
+      first = found.reduced[0].at
+      expect holds_earlier(settings, late, found, amount)
+      if holds_earlier(settings, late, found, first) {
+        expect amount == first
+        to_zero += 1
+      } else {
+        expect amount % settings.bucket_ms == 0 and 0 < first - amount < settings.bucket_ms
+        by_buckets += 1
+      }
+    }
+  }
+
+  expect to_zero >= 100 and by_buckets >= 5
+}
+
+test "a reduced trace doesn't move to 0 ms if that would make up a late reply" {
+  settings = Settings { min_results: 2, bucket_ms: 3, buckets: 1, cool_down_ms: 1, max_trials: 3 }
+  events = trace.parse("""
+    4 start 2
+    6 fail 2
+    8 start 4
+    8 start 6
+    8 ok 6
+    9 start 9
+    10 ok 4
+    12 start 11
+    14 start 12
+    15 ok 11
+    15 fail 9
+    16 fail 12
+    16 start 16
+    """)
+  steps = shadow.run(settings, events)
+  found = try disagreements(settings, steps, from_zero: true).last()
+  expect found.reduced == events and found.moved_by == 3
+
+  // The disagreement itself would survive.
+  at_zero = shadow.run(settings, events.map(event => event.later_by(-4)))
+  expect at_zero.last() == found.step.later_by(-4)
+  expect not holds_earlier(settings, late_replies(steps), found, 4)
+}

@@ -35,7 +35,11 @@ pub fn busy_trace(seed: u32, size: Size) -> Trace {
   events
 }
 
-pub fn disagreements(settings: Settings, steps: [Step]) -> List<Disagreement> {
-  var reducer = Reducer.new(settings)
+pub fn disagreements(
+  settings: Settings,
+  steps: [Step],
+  from_zero: Bool = false,
+) -> List<Disagreement> {
+  var reducer = Reducer.new(settings, from_zero)
   steps.filter_map(step => reducer.follow(step))
 }

@@ -25,6 +25,10 @@ pub fn Step.is_disagreement(self) -> Bool {
   (@legacy.part == :admitted) != (@replacement.part == :admitted)
 }
 
+pub fn Step.later_by(self, ms: Int) -> Step {
+  Step { ..self, at: @at + ms, event: @event?.later_by(ms) }
+}
+
 // The events of a run, without the ends of its cool-downs.
 pub spec fn events_of(steps: [Step]) -> [Event] { steps.filter_map(step => step.event) }
 

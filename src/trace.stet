@@ -45,6 +45,8 @@ pub data InvalidLine { line_number: Int, problem: Problem }
 
 pub fn Event.line(self) -> Text { "{@at} {@action.name} {@call}" }
 
+pub fn Event.later_by(self, ms: Int) -> Event { Event { ..self, at: @at + ms } }
+
 pub fn format(trace: [Event]) -> Text { trace.map(event => "{event.line()}\n").join("") }
 
 const line_ends = ascii_set("\r\n")
