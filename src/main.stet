@@ -31,11 +31,14 @@ data Traffic {
   calls: u32 = traffic.default_calls,  // calls in the trace
 }
 
-// What to print in place of the full report.
+// How to depart from the full report.
 data View {
   overview: Bool,           // print just where the breakers part, and their totals
   disagreement: Positive?,  // print just the disagreement with this number
-} where not overview or disagreement is none, "--overview can't be used with --disagreement"
+  from_zero: Bool,          // move each reduced trace's times back to 0 ms, or near it
+}
+  where not overview or not from_zero, "--overview can't be used with --from-zero",
+    not overview or disagreement is none, "--overview can't be used with --disagreement"
 
 Command is cli.Cli
 
@@ -48,7 +51,7 @@ fn read_trace(file: cli.FileOrDash) -> Trace {
   trace.parse(reader.read_all())
 }
 
-fn compare(settings: Settings, events: [Event]) -> u8 {
+fn compare(settings: Settings, events: [Event], from_zero: Bool) -> u8 {
   proved require trace.is_valid(events)
 
   // Every disagreement in the run is printed, and the exit code says whether there was one.
@@ -57,19 +60,19 @@ fn compare(settings: Settings, events: [Event]) -> u8 {
       used == settings
         and given == events
         and result == (if disputes(run).is_empty() { 0 } else { 1 })
-        and print_disagreements(settings, run) returned _
+        and print_disagreements(settings, run, from_zero) returned _
     }
   }
 
   steps = shadow.run(settings, events)
   io.write_stdout(report.timelines(steps))
-  printed = print_disagreements(settings, steps)
+  printed = print_disagreements(settings, steps, from_zero)
   io.write_stdout("\n{report.summary(steps)}")
   if printed == 0 { 0 } else { 1 }
 }
 
 // Returns how many there were.
-fn print_disagreements(settings: Settings, steps: [Step]) -> Int {
+fn print_disagreements(settings: Settings, steps: [Step], from_zero: Bool) -> Int {
   proved require trace.is_valid(events_of(steps))
   proved require every step in steps { step.answers_only_starts() }
 
@@ -97,7 +100,7 @@ fn print_disagreements(settings: Settings, steps: [Step]) -> Int {
     every Disagreement.confirm returned found { was_printed(found) }
   }
 
-  var reducer = Reducer.new(settings), printed = 0
+  var reducer = Reducer.new(settings, from_zero), printed = 0
   for index, step in steps {
     // What's been printed is all that was disputed so far.
     invariant printed == print_disagreement.calls.size and printed == disputes(steps[..index]).size
@@ -154,7 +157,7 @@ fn print_overview(settings: Settings, steps: [Step]) -> u8 {
 }
 
 // Prints one disagreement, by its number in the full report.
-fn print_alone(settings: Settings, steps: [Step], number: Positive) {
+fn print_alone(settings: Settings, steps: [Step], number: Positive, from_zero: Bool) {
   proved require trace.is_valid(events_of(steps))
   proved require every step in steps { step.answers_only_starts() }
 
@@ -181,7 +184,7 @@ fn print_alone(settings: Settings, steps: [Step], number: Positive) {
   index = find_disagreement(steps, number)
   proof next_step_fits(steps, index)
   proof earlier_steps_fit(steps, index)
-  var reducer = Reducer.after(settings, steps[..index])
+  var reducer = Reducer.after(settings, steps[..index], from_zero)
   prove every reply in reducer.late { late_for_old(steps).has(reply) }
   found = reducer.follow(steps[index]) else panic("a disputed step has a disagreement")
   io.write_stdout(report.disagreement(number, found))
@@ -224,8 +227,8 @@ fn show(view: View, settings: Settings, events: [Event]) -> u8 {
     return print_overview(settings, shadow.run(settings, events))
   }
 
-  number = view.disagreement else return compare(settings, events)
-  print_alone(settings, shadow.run(settings, events), number)
+  number = view.disagreement else return compare(settings, events, view.from_zero)
+  print_alone(settings, shadow.run(settings, events), number, view.from_zero)
   1
 }
 

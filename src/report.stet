@@ -45,18 +45,20 @@ table lateness(for_old: Bool, for_new: Bool) -> Str {
 pub fn disagreement(number: Int, found: Disagreement) -> Text {
   step = found.step
   disputed = step.event else panic("a disagreement is about a call's start")
+  amount = found.moved_by else 0
   var rows: List<List<Text>> = [["# reduced trace", "#", "old", "new"]]
   var before = (State.closed, State.closed)
-  for shown in found.replay {
+  for shown in found.replay.map(unmoved => unmoved.later_by(-amount)) {
     line = shown.event?.line() else "# {shown.at}"
     rows.push([line, "#", reaction(shown.legacy, before.0), reaction(shown.replacement, before.1)])
     before = (shown.legacy.state, shown.replacement.state)
   }
 
+  note = if found.moved_by is none { "" } else { "# Add {amount} ms for the full run's times.\n" }
   """
-    # Disagreement {number}: call {disputed.call} at {step.at} ms
+    # Disagreement {number}: call {disputed.call} at {step.at - amount} ms
     # Old {verdict(step.legacy)}, and new {verdict(step.replacement)}.
-    {unicode.format_table(rows, [])}
+    {note}{unicode.format_table(rows, [])}
     """
 }
 

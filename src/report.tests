@@ -74,3 +74,34 @@ test "a printed disagreement reads back as its reduced trace, and says who admit
 
   expect by_old >= 10 and by_new >= 10
 }
+
+// A block's table, without its times and its padding.
+fn columns(lines: [Str]) -> List<Text> {
+  lines.map(line => (line.cut_last('#').1 else "").words().list().join(" "))
+}
+
+test "a moved block's amount gives back the full run's times, and its columns are the same" {
+  var moved = 0
+  for seed in 40..60 {
+    settings = small_settings(u32(seed))
+    steps = shadow.run(settings, busy_trace(u32(seed), 50))
+    plain = disagreements(settings, steps)
+    for index, found in disagreements(settings, steps, from_zero: true) {
+      printed = disagreement(7, found)
+      lines = printed.lines()
+      amount = try (try lines[2].words().get(2)).to_int()
+      expect lines[2] == "# Add {amount} ms for the full run's times."
+
+      events = trace.parse(printed)
+      expect events.map(event => trace.Event { ..event, at: event.at + amount })
+        == plain[index].reduced
+
+      disputed = try events.last()
+      expect lines[0] == "# Disagreement 7: call {disputed.call} at {disputed.at} ms"
+      expect columns(lines[3..]) == columns(disagreement(7, plain[index]).lines()[2..])
+      if amount > 0 { moved += 1 }
+    }
+  }
+
+  expect moved >= 10
+}
