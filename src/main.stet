@@ -95,6 +95,14 @@ fn print_disagreements(settings: Settings, steps: [Step], from_zero: Bool) -> In
     reduce.is_drawn_from(late_for_old(found.replay), late_for_old(steps))
   }
 
+  // It's moved just on request, and the moved trace keeps those rules too.
+  claim before print_disagreement(_, found) {
+    (found.moved_by is not none) == from_zero
+      and if Set.of(late_for_old(steps)) returns late {
+        reduce.was_replayed_earlier(settings, found, late)
+      }
+  }
+
   // Reducing can take minutes, so whatever has been found is printed before it goes on.
   claim before reduce.reduce(_, _, _) {
     every Disagreement.confirm returned found { was_printed(found) }
@@ -105,6 +113,7 @@ fn print_disagreements(settings: Settings, steps: [Step], from_zero: Bool) -> In
     // What's been printed is all that was disputed so far.
     invariant printed == print_disagreement.calls.size and printed == disputes(steps[..index]).size
     invariant reducer.settings == settings and reducer.history == events_of(steps[..index])
+    invariant reducer.from_zero == from_zero
     invariant every reply in reducer.late { late_for_old(steps).has(reply) }
     invariant every Disagreement.confirm returned found { was_printed(found) }
 
@@ -172,6 +181,13 @@ fn print_alone(settings: Settings, steps: [Step], number: Positive, from_zero: B
 
   claim before report.disagreement(_, found) {
     reduce.is_drawn_from(late_for_old(found.replay), late_for_old(steps))
+  }
+
+  claim before report.disagreement(_, found) {
+    (found.moved_by is not none) == from_zero
+      and if Set.of(late_for_old(steps)) returns late {
+        reduce.was_replayed_earlier(settings, found, late)
+      }
   }
 
   claim if succeeds {

@@ -16,6 +16,9 @@ pub type Disagreement {
 }
   claim is_valid(@reduced) and @step.event is not none
   claim events_of(@replay) == @reduced and @replay.last() == @step
+  claim if @moved_by is some(amount) {
+    every event in @reduced { amount <= event.at }
+  }
 
 // Replays the reduced trace, since the search for it takes on trust that the Go code always gives
 // the same answers.
@@ -24,6 +27,8 @@ fn Disagreement.confirm(goal: Goal, take reduced: Trace, from_zero: Bool) -> Dis
   claim result.step == goal.step and result.reduced == old reduced
   claim was_replayed(goal.settings, result)
   claim every reply in late_for_old(result.replay) { goal.late.has(reply) }
+  claim (result.moved_by is not none) == from_zero
+  claim was_replayed_earlier(goal.settings, result, goal.late)
 
   replay = shadow.run(goal.settings, reduced)
   if replay.last() != goal.step { panic("a reduced trace doesn't show its disagreement") }
@@ -36,6 +41,54 @@ pub spec fn was_replayed(settings: Settings, found: Disagreement) -> Bool {
   any shadow.run(used, events) returned steps {
     used == settings and events == found.reduced and steps == found.replay
   }
+}
+
+// If it's to be moved, the moved trace has been replayed too.
+pub spec fn was_replayed_earlier(
+  settings: Settings,
+  found: Disagreement,
+  late: Set<Event>,
+) -> Bool {
+  if found.moved_by is some(amount) {
+    held_earlier(settings, found.reduced, found.step, late, amount)
+  } else {
+    true
+  }
+}
+
+// A replay of the trace, that much earlier, ended in the same step. It had no reply that's late for
+// the old breaker but those in `late`.
+spec fn held_earlier(
+  settings: Settings,
+  reduced: [Event],
+  step: Step,
+  late: Set<Event>,
+  amount: Int,
+) -> Bool {
+  any shadow.run(used, events) returned steps {
+    used == settings
+      and is_moved_trace(events, reduced, amount)
+      and ends_alike(steps, step, amount)
+      and every reply in late_for_old(steps) {
+        Millis.of(reply.at + amount) is some(at) and late.has(Event { ..reply, at })
+      }
+  }
+}
+
+spec fn is_moved(moved: Event, real: Event, amount: Int) -> Bool {
+  moved.at + amount == real.at and moved.action == real.action and moved.call == real.call
+}
+
+spec fn is_moved_trace(moved: [Event], real: [Event], amount: Int) -> Bool {
+  moved.size == real.size and every i in 0..real.size { is_moved(moved[i], real[i], amount) }
+}
+
+spec fn ends_alike(steps: [Step], real: Step, amount: Int) -> Bool {
+  steps.last() is some(last)
+    and last.at + amount == real.at
+    and last.event?.call == real.event?.call
+    and last.legacy == real.legacy
+    and last.replacement == real.replacement
 }
 
 // One breaker admitted a call, and the other refused it.
@@ -64,6 +117,7 @@ pub fn Reducer.new(settings: Settings, from_zero: Bool = false) -> Reducer {
 pub fn Reducer.after(settings: Settings, steps: [Step], from_zero: Bool = false) -> Reducer {
   proved require is_valid(events_of(steps))
   claim result.settings == settings and result.history == events_of(steps)
+  claim result.from_zero == from_zero
   claim every reply: Event { result.late.has(reply) == late_for_old(steps).has(reply) }
 
   Reducer {
@@ -92,6 +146,12 @@ pub fn Reducer.follow(edit self, step: Step) -> Disagreement? {
   // Nor does it make a reply late for the old breaker.
   claim if result is some(found) {
     every reply in late_for_old(found.replay) { @late.has(reply) }
+  }
+
+  // It's moved just on request, and then keeps both rules.
+  claim @from_zero == old @from_zero
+  claim if result is some(found) {
+    (found.moved_by is not none) == @from_zero and was_replayed_earlier(@settings, found, @late)
   }
 
   claim every reply: Event {
@@ -154,6 +214,11 @@ fn Goal.attempt(self, take events: Trace) -> Trace? {
 fn Goal.amount_to_move(self, reduced: [Event]) -> Millis {
   proved require is_valid(reduced) and not reduced.is_empty()
 
+  // It's at 0 ms, unless that was tried and failed, and it's never past the first bucket.
+  claim result == reduced[0].at or Goal.is_met_earlier(_, _, reduced[0].at) returned false
+  claim 0 <= reduced[0].at - result < @settings.bucket_ms
+  claim held_earlier(@settings, reduced, @step, @late, result)
+
   first = reduced[0].at
   if @is_met_earlier(reduced, first) { return first }
 
@@ -164,10 +229,31 @@ fn Goal.amount_to_move(self, reduced: [Event]) -> Millis {
 
 fn Goal.is_met_earlier(self, reduced: [Event], amount: Millis) -> Bool {
   proved require is_valid(reduced) and every event in reduced { amount <= event.at }
+  claim if result { held_earlier(@settings, reduced, @step, @late, amount) }
 
   moved = reduced.map(event => event.later_by(-amount))
-  replay = shadow.run(@settings, moved).map(step => step.later_by(amount))
-  replay.last() == @step and @falsely_late(replay).is_empty()
+  prove is_moved_trace(moved, reduced, amount)
+  earlier = shadow.run(@settings, moved)
+  replay = earlier.map(step => step.later_by(amount))
+  prove if replay.last() == @step { ends_alike(earlier, @step, amount) }
+  prove every step in earlier {
+    if step.legacy.part == :late_reply and step.event is some(reply) {
+      Millis.of(reply.at + amount) is some(at) and late_for_old(replay).has(Event { ..reply, at })
+    }
+  }
+
+  prove every reply in late_for_old(earlier) {
+    Millis.of(reply.at + amount) is some(at) and late_for_old(replay).has(Event { ..reply, at })
+  }
+
+  if replay.last() != @step or not @falsely_late(replay).is_empty() { return false }
+
+  prove every reply in late_for_old(replay) { @late.has(reply) }
+  prove every reply in late_for_old(earlier) {
+    Millis.of(reply.at + amount) is some(at) and @late.has(Event { ..reply, at })
+  }
+
+  true
 }
 
 // Shrinks the guess or the latest part of the history, if one of them meets the goal. Starting
