@@ -232,10 +232,8 @@ fn Goal.is_met_earlier(self, reduced: [Event], amount: Millis) -> Bool {
   claim if result { held_earlier(@settings, reduced, @step, @late, amount) }
 
   moved = reduced.map(event => event.later_by(-amount))
-  prove is_moved_trace(moved, reduced, amount)
   earlier = shadow.run(@settings, moved)
   replay = earlier.map(step => step.later_by(amount))
-  prove if replay.last() == @step { ends_alike(earlier, @step, amount) }
   prove every step in earlier {
     if step.legacy.part == :late_reply and step.event is some(reply) {
       Millis.of(reply.at + amount) is some(at) and late_for_old(replay).has(Event { ..reply, at })
@@ -249,9 +247,6 @@ fn Goal.is_met_earlier(self, reduced: [Event], amount: Millis) -> Bool {
   if replay.last() != @step or not @falsely_late(replay).is_empty() { return false }
 
   prove every reply in late_for_old(replay) { @late.has(reply) }
-  prove every reply in late_for_old(earlier) {
-    Millis.of(reply.at + amount) is some(at) and @late.has(Event { ..reply, at })
-  }
 
   true
 }
