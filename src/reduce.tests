@@ -192,3 +192,36 @@ test "a reduced trace doesn't move to 0 ms if that would make up a late reply" {
   expect at_zero.last() == found.step.later_by(-4)
   expect not holds_earlier(settings, late_replies(steps), found, 4)
 }
+
+test "a reduced trace moves to 0 ms if it keeps both rules there, even by other steps" {
+  settings = Settings {
+    min_results: 2,
+    failure_percent: 34,
+    bucket_ms: 2,
+    buckets: 2,
+    cool_down_ms: 1,
+    max_trials: 1,
+  }
+
+  events = trace.parse("""
+    3 start 1
+    3 start 2
+    5 start 3
+    5 fail 1
+    6 fail 3
+    8 start 9
+    11 ok 9
+    11 ok 2
+    12 start 13
+    16 start 17
+    18 ok 13
+    19 start 20
+    21 fail 20
+    22 fail 17
+    22 start 24
+    """)
+  found = try disagreements(settings, shadow.run(settings, events), from_zero: true).last()
+  expect found.reduced == events and found.moved_by == 3
+  expect shadow.run(settings, events.map(event => event.later_by(-3)))
+    != found.replay.map(step => step.later_by(-3))
+}
