@@ -43,14 +43,16 @@ pub spec fn was_replayed(settings: Settings, found: Disagreement) -> Bool {
   }
 }
 
-// If it's to be moved, the moved trace has been replayed too.
+// If it's to be moved, the moved trace starts within the first bucket, and has been replayed too.
 pub spec fn was_replayed_earlier(
   settings: Settings,
   found: Disagreement,
   late: Set<Event>,
 ) -> Bool {
   if found.moved_by is some(amount) {
-    held_earlier(settings, found.reduced, found.step, late, amount)
+    found.reduced.first() is some(first)
+      and 0 <= first.at - amount < settings.bucket_ms
+      and held_earlier(settings, found.reduced, found.step, late, amount)
   } else {
     true
   }
