@@ -761,3 +761,44 @@ test "an overview has no times to move, and --help lists the option" with scenar
     }
   })
 }
+
+test "a block that would take other steps from 0 ms moves by whole buckets" with scenarios {
+  input = """
+    6300 start 3
+    6400 start 4
+    6500 start 5
+    7500 fail 4
+    7600 ok 3
+    8600 start 6
+    8700 ok 5
+    8800 start 7
+    8900 ok 6
+    9000 fail 7
+    9200 start 9
+    9300 fail 9
+    9800 start 10
+    """
+  printed = """
+    # Disagreement 2: call 10 at 3800 ms
+    # Old refused it while open, and new admitted it while closed.
+    # Add 6000 ms for the full run's times.
+    # reduced trace  #  old                     new
+    300 start 3      #  admitted                admitted
+    400 start 4      #  admitted                admitted
+    500 start 5      #  admitted                admitted
+    1500 fail 4      #  reply                   reply
+    1600 ok 3        #  reply, now open         reply, now open
+    # 2600           #  now half-open           now half-open
+    2600 start 6     #  admitted                admitted
+    2700 ok 5        #  late reply, now closed  late reply
+    2800 start 7     #  admitted                refused
+    2900 ok 6        #  reply                   reply, now closed
+    3000 fail 7      #  reply                   -
+    3200 start 9     #  admitted                admitted
+    3300 fail 9      #  reply, now open         reply
+    3800 start 10    #  refused                 admitted
+
+    """
+  options = "--min-results 2 --bucket-ms 1000 --buckets 1 --max-trials 1 --trials-to-close 1"
+  check_replay("{options} --disagreement 2 --from-zero", input, printed)
+}
