@@ -95,12 +95,9 @@ fn print_disagreements(settings: Settings, steps: [Step], from_zero: Bool) -> In
     reduce.is_drawn_from(late_for_old(found.replay), late_for_old(steps))
   }
 
-  // It's moved just on request, and the moved trace keeps those rules too.
+  // It's moved just on request, and the moved trace goes through just the steps that it shows.
   claim before print_disagreement(_, found) {
-    (found.moved_by is not none) == from_zero
-      and if Set.of(late_for_old(steps)) returns late {
-        reduce.was_replayed_earlier(settings, found, late)
-      }
+    (found.moved_by is not none) == from_zero and reduce.was_replayed_earlier(settings, found)
   }
 
   // Reducing can take minutes, so whatever has been found is printed before it goes on.
@@ -184,10 +181,7 @@ fn print_alone(settings: Settings, steps: [Step], number: Positive, from_zero: B
   }
 
   claim before report.disagreement(_, found) {
-    (found.moved_by is not none) == from_zero
-      and if Set.of(late_for_old(steps)) returns late {
-        reduce.was_replayed_earlier(settings, found, late)
-      }
+    (found.moved_by is not none) == from_zero and reduce.was_replayed_earlier(settings, found)
   }
 
   claim if succeeds {

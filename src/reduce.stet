@@ -28,7 +28,7 @@ fn Disagreement.confirm(goal: Goal, take reduced: Trace, from_zero: Bool) -> Dis
   claim was_replayed(goal.settings, result)
   claim every reply in late_for_old(result.replay) { goal.late.has(reply) }
   claim (result.moved_by is not none) == from_zero
-  claim was_replayed_earlier(goal.settings, result, goal.late)
+  claim was_replayed_earlier(goal.settings, result)
 
   replay = shadow.run(goal.settings, reduced)
   if replay.last() != goal.step { panic("a reduced trace doesn't show its disagreement") }
@@ -44,36 +44,23 @@ pub spec fn was_replayed(settings: Settings, found: Disagreement) -> Bool {
 }
 
 // If it's to be moved, the moved trace starts within the first bucket, and has been replayed too.
-pub spec fn was_replayed_earlier(
-  settings: Settings,
-  found: Disagreement,
-  late: Set<Event>,
-) -> Bool {
+pub spec fn was_replayed_earlier(settings: Settings, found: Disagreement) -> Bool {
   if found.moved_by is some(amount) {
     found.reduced.first() is some(first)
       and 0 <= first.at - amount < settings.bucket_ms
-      and held_earlier(settings, found.reduced, found.step, late, amount)
+      and held_earlier(settings, found.reduced, found.replay, amount)
   } else {
     true
   }
 }
 
-// A replay of the trace, that much earlier, ended in the same step. It had no reply that's late for
-// the old breaker but those in `late`.
-spec fn held_earlier(
-  settings: Settings,
-  reduced: [Event],
-  step: Step,
-  late: Set<Event>,
-  amount: Int,
-) -> Bool {
+// A replay of the trace, that much earlier, went through just the steps that are shown.
+spec fn held_earlier(settings: Settings, reduced: [Event], shown: [Step], amount: Int) -> Bool {
   any shadow.run(used, events) returned steps {
     used == settings
       and is_moved_trace(events, reduced, amount)
-      and ends_alike(steps, step, amount)
-      and every reply in late_for_old(steps) {
-        Millis.of(reply.at + amount) is some(at) and late.has(Event { ..reply, at })
-      }
+      and steps.size == shown.size
+      and every i in 0..shown.size { is_moved_step(steps[i], shown[i], amount) }
   }
 }
 
@@ -85,12 +72,11 @@ spec fn is_moved_trace(moved: [Event], real: [Event], amount: Int) -> Bool {
   moved.size == real.size and every i in 0..real.size { is_moved(moved[i], real[i], amount) }
 }
 
-spec fn ends_alike(steps: [Step], real: Step, amount: Int) -> Bool {
-  steps.last() is some(last)
-    and last.at + amount == real.at
-    and last.event?.call == real.event?.call
-    and last.legacy == real.legacy
-    and last.replacement == real.replacement
+spec fn is_moved_step(moved: Step, real: Step, amount: Int) -> Bool {
+  moved.at + amount == real.at
+    and moved.event?.call == real.event?.call
+    and moved.legacy == real.legacy
+    and moved.replacement == real.replacement
 }
 
 // One breaker admitted a call, and the other refused it.
@@ -150,10 +136,10 @@ pub fn Reducer.follow(edit self, step: Step) -> Disagreement? {
     every reply in late_for_old(found.replay) { @late.has(reply) }
   }
 
-  // It's moved just on request, and then keeps both rules.
+  // It's moved just on request, and then replays by the same steps.
   claim @from_zero == old @from_zero
   claim if result is some(found) {
-    (found.moved_by is not none) == @from_zero and was_replayed_earlier(@settings, found, @late)
+    (found.moved_by is not none) == @from_zero and was_replayed_earlier(@settings, found)
   }
 
   claim every reply: Event {
@@ -219,7 +205,6 @@ fn Goal.amount_to_move(self, reduced: [Event]) -> Millis {
   // It's at 0 ms, unless that was tried and failed, and it's never past the first bucket.
   claim result == reduced[0].at or Goal.is_met_earlier(_, _, reduced[0].at) returned false
   claim 0 <= reduced[0].at - result < @settings.bucket_ms
-  claim held_earlier(@settings, reduced, @step, @late, result)
 
   first = reduced[0].at
   if @is_met_earlier(reduced, first) { return first }
@@ -231,7 +216,6 @@ fn Goal.amount_to_move(self, reduced: [Event]) -> Millis {
 
 fn Goal.is_met_earlier(self, reduced: [Event], amount: Millis) -> Bool {
   proved require is_valid(reduced) and every event in reduced { amount <= event.at }
-  claim if result { held_earlier(@settings, reduced, @step, @late, amount) }
 
   moved = reduced.map(event => event.later_by(-amount))
   earlier = shadow.run(@settings, moved)

@@ -142,7 +142,14 @@ fn holds_earlier(settings: Settings, late: Set<Event>, found: Disagreement, amou
     and late_replies(replayed).all(reply => late.any(real => real.call == reply.call))
 }
 
-test "a reduced trace moves to 0 ms if it holds there, and otherwise by whole buckets" {
+// Returns whether a replay that much earlier gives just the columns that its block shows.
+fn reads_alike_earlier(settings: Settings, found: Disagreement, amount: Int) -> Bool {
+  moved = found.reduced.map(event => Event { ..event, at: event.at - amount })
+  shadow.run(settings, moved).map(step => (step.at + amount, step.legacy, step.replacement))
+    == found.replay.map(step => (Int(step.at), step.legacy, step.replacement))
+}
+
+test "a reduced trace moves to 0 ms if it reads alike there, and otherwise by whole buckets" {
   set_time_limit(120s)
   var to_zero = 0, by_buckets = 0
   for seed in 90..130 {
@@ -153,7 +160,8 @@ test "a reduced trace moves to 0 ms if it holds there, and otherwise by whole bu
       amount = try found.moved_by
       first = found.reduced[0].at
       expect holds_earlier(settings, late, found, amount)
-      if holds_earlier(settings, late, found, first) {
+      expect reads_alike_earlier(settings, found, amount)
+      if reads_alike_earlier(settings, found, first) {
         expect amount == first
         to_zero += 1
       } else {
