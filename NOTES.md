@@ -1,12 +1,7 @@
 # Notes
 
 ## Open questions about the spec
-- **`--from-zero` can't start every block at 0 ms. Is a start within the first bucket good enough?**
-  Buckets are counted from 0 ms, so moving a trace can change which results share the window. For
-  about 3 in 100 made-up blocks, starting at 0 would break rule 5 or 6, so those move by whole
-  buckets. To start them at 0 too, a trace would need a way to say where its buckets begin.
-- Should a block also move by whole buckets if, from 0 ms, it keeps both rules but reaches its
-  disagreement by other steps than its columns show? That's a few in 1,000. Today it starts at 0.
+None.
 
 ## Rules that must always hold
 1. Neither breaker goes from closed to open on fewer than the required number of results.
@@ -25,6 +20,7 @@
    while it wasn't open.
 9. With `--from-zero`, adding a block's amount to the time of any event in it gives that event's time
    in the full run. Without it, no time is moved and no block has an amount.
+10. Any block, saved and replayed with the same settings, goes through just the steps that it shows.
 
 ## Other rules
 - The required number of results guards only the step from closed to open. One failed trial reopens
@@ -48,9 +44,9 @@
   skipped.
 - "The same disagreement" means the same call at the same time, less any amount that its block was
   moved by, with each breaker giving the same answer in the same state.
-- `--from-zero` moves a block so that its first event is at 0 ms, unless replaying that would lose the
-  disagreement or make a reply late for the old breaker that wasn't in the full run. Then it moves by
-  as many whole buckets as it can. Either way, only the block's times and padding change.
+- `--from-zero` moves a block so that its first event is at 0 ms, if replaying it from there gives just
+  the `old` and `new` columns that it shows. Otherwise it moves by as many whole buckets as it can.
+  Either way, only the block's times and padding change.
 - `--overview` with `--from-zero` is refused by those two names, even if `--disagreement` is given too.
 - A made-up trace depends only on `--seed` and `--calls`, and not on the breakers' settings.
 - Unless one is under way, a split begins at an event that leaves the breakers in different states,

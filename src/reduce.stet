@@ -33,7 +33,7 @@ fn Disagreement.confirm(goal: Goal, take reduced: Trace, from_zero: Bool) -> Dis
   replay = shadow.run(goal.settings, reduced)
   if replay.last() != goal.step { panic("a reduced trace doesn't show its disagreement") }
   if not goal.falsely_late(replay).is_empty() { panic("a reduced trace makes up a late reply") }
-  moved_by: Millis? = if from_zero { goal.amount_to_move(reduced) } else { none }
+  moved_by: Millis? = if from_zero { amount_to_move(goal.settings, reduced, replay) } else { none }
   Disagreement { step: goal.step, reduced, replay, moved_by }
 }
 
@@ -196,45 +196,31 @@ fn Goal.attempt(self, take events: Trace) -> Trace? {
   }
 }
 
-// Returns how much earlier a reduced trace can be, and still meet the goal. That's back to 0 ms if
-// possible. But the window's buckets are counted from 0 ms, so it can change which results are
-// counted together. Moving by whole buckets changes nothing.
-fn Goal.amount_to_move(self, reduced: [Event]) -> Millis {
+// Returns how much earlier a reduced trace can be, and still go through the steps of its `replay`.
+// That's back to 0 ms if possible. But the window's buckets are counted from 0 ms, so it can change
+// which results are counted together. Moving by whole buckets changes nothing.
+fn amount_to_move(settings: Settings, reduced: [Event], replay: [Step]) -> Millis {
   proved require is_valid(reduced) and not reduced.is_empty()
 
   // It's at 0 ms, unless that was tried and failed, and it's never past the first bucket.
-  claim result == reduced[0].at or Goal.is_met_earlier(_, _, reduced[0].at) returned false
-  claim 0 <= reduced[0].at - result < @settings.bucket_ms
+  claim result == reduced[0].at or holds_when_moved(_, _, _, reduced[0].at) returned false
+  claim 0 <= reduced[0].at - result < settings.bucket_ms
+  claim held_earlier(settings, reduced, replay, result)
 
   first = reduced[0].at
-  if @is_met_earlier(reduced, first) { return first }
+  if holds_when_moved(settings, reduced, replay, first) { return first }
 
-  whole_buckets = first - first % @settings.bucket_ms
-  if @is_met_earlier(reduced, whole_buckets) { return whole_buckets }
+  whole_buckets = first - first % settings.bucket_ms
+  if holds_when_moved(settings, reduced, replay, whole_buckets) { return whole_buckets }
   panic("a reduced trace that's moved by whole buckets replays differently")
 }
 
-fn Goal.is_met_earlier(self, reduced: [Event], amount: Millis) -> Bool {
+fn holds_when_moved(settings: Settings, reduced: [Event], replay: [Step], amount: Millis) -> Bool {
   proved require is_valid(reduced) and every event in reduced { amount <= event.at }
+  claim if result { held_earlier(settings, reduced, replay, amount) }
 
-  moved = reduced.map(event => event.later_by(-amount))
-  earlier = shadow.run(@settings, moved)
-  replay = earlier.map(step => step.later_by(amount))
-  prove every step in earlier {
-    if step.legacy.part == :late_reply and step.event is some(reply) {
-      Millis.of(reply.at + amount) is some(at) and late_for_old(replay).has(Event { ..reply, at })
-    }
-  }
-
-  prove every reply in late_for_old(earlier) {
-    Millis.of(reply.at + amount) is some(at) and late_for_old(replay).has(Event { ..reply, at })
-  }
-
-  if replay.last() != @step or not @falsely_late(replay).is_empty() { return false }
-
-  prove every reply in late_for_old(replay) { @late.has(reply) }
-
-  true
+  earlier = shadow.run(settings, reduced.map(event => event.later_by(-amount)))
+  earlier.map(step => step.later_by(amount)) == replay
 }
 
 // Shrinks the guess or the latest part of the history, if one of them meets the goal. Starting

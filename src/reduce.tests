@@ -201,7 +201,7 @@ test "a reduced trace doesn't move to 0 ms if that would make up a late reply" {
   expect not holds_earlier(settings, late_replies(steps), found, 4)
 }
 
-test "a reduced trace moves to 0 ms if it keeps both rules there, even by other steps" {
+test "a reduced trace doesn't move to 0 ms if it would keep both rules by other steps" {
   settings = Settings {
     min_results: 2,
     failure_percent: 34,
@@ -228,8 +228,9 @@ test "a reduced trace moves to 0 ms if it keeps both rules there, even by other 
     22 fail 17
     22 start 24
     """)
-  found = try disagreements(settings, shadow.run(settings, events), from_zero: true).last()
-  expect found.reduced == events and found.moved_by == 3
-  expect shadow.run(settings, events.map(event => event.later_by(-3)))
-    != found.replay.map(step => step.later_by(-3))
+  steps = shadow.run(settings, events)
+  found = try disagreements(settings, steps, from_zero: true).last()
+  expect found.reduced == events and found.moved_by == 2
+  expect holds_earlier(settings, late_replies(steps), found, 3)
+  expect not reads_alike_earlier(settings, found, 3)
 }
