@@ -802,3 +802,72 @@ test "a block that would take other steps from 0 ms moves by whole buckets" with
   options = "--min-results 2 --bucket-ms 1000 --buckets 1 --max-trials 1 --trials-to-close 1"
   check_replay("{options} --disagreement 2 --from-zero", input, printed)
 }
+
+test "a late reply that the old breaker really ignored gets a note" with scenarios {
+  input = """
+    0 start 1
+    100 ok 1
+    600 start 2
+    1600 start 3
+    2600 fail 3
+    3600 ok 2
+    4600 start 4
+    4700 start 5
+    4800 fail 4
+    5800 start 6
+    5900 start 7
+    6400 fail 7
+    6900 fail 5
+    7000 start 8
+    """
+  printed = """
+    # Disagreement 2: call 8 at 7000 ms
+    # Old refused it while open, and new admitted it while half-open.
+    # reduced trace  #  old                   new
+    4600 start 4     #  admitted              admitted
+    4700 start 5     #  admitted              admitted
+    4800 fail 4      #  reply, now open       reply, now open
+    # 5800           #  now half-open         now half-open
+    6900 fail 5      #  late reply, now open  late reply       full run: old ignored it
+    7000 start 8     #  refused               admitted
+
+    """
+  check_replay("--min-results 1 --trials-to-close 1 --disagreement 2", input, printed)
+}
+
+test "a block with a note replays as it reads, and is then a full run that needs none"
+    with scenarios {
+  input = """
+    # Disagreement 2: call 8 at 7000 ms
+    # Old refused it while open, and new admitted it while half-open.
+    # reduced trace  #  old                   new
+    4600 start 4     #  admitted              admitted
+    4700 start 5     #  admitted              admitted
+    4800 fail 4      #  reply, now open       reply, now open
+    # 5800           #  now half-open         now half-open
+    6900 fail 5      #  late reply, now open  late reply       full run: old ignored it
+    7000 start 8     #  refused               admitted
+    """
+  printed = """
+    State timelines
+      ms  old        new        after
+       0  closed     closed
+    4800  open       open       call 4 failed
+    5800  half-open  half-open  a cool-down ended
+    6900  open       half-open  call 5 failed, late
+
+    # Disagreement 1: call 8 at 7000 ms
+    # Old refused it while open, and new admitted it while half-open.
+    # reduced trace  #  old                   new
+    4600 start 4     #  admitted              admitted
+    4700 start 5     #  admitted              admitted
+    4800 fail 4      #  reply, now open       reply, now open
+    # 5800           #  now half-open         now half-open
+    6900 fail 5      #  late reply, now open  late reply
+    7000 start 8     #  refused               admitted
+
+    Of 3 calls, old admitted 2 and new admitted 3. They disagreed about 1.
+
+    """
+  check_replay("--min-results 1 --trials-to-close 1", input, printed)
+}
