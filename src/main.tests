@@ -1,5 +1,6 @@
 // These tests run the real main and the real Go code, on a simulated machine.
 import server/scenarios { CommandResult, run_command }
+import ./samples { busy_trace, small_settings }
 
 const slow_success: [u8] = embed "../traces/slow-success.txt"
 
@@ -870,4 +871,76 @@ test "a block with a note replays as it reads, and is then a full run that needs
 
     """
   check_replay("--min-results 1 --trials-to-close 1", input, printed)
+}
+
+fn as_options(settings: Settings) -> Text {
+  "--min-results {settings.min_results} --failure-percent {settings.failure_percent} "
+    + "--bucket-ms {settings.bucket_ms} --buckets {settings.buckets} "
+    + "--cool-down-ms {settings.cool_down_ms} --max-trials {settings.max_trials} "
+    + "--trials-to-close {settings.trials_to_close}"
+}
+
+// Finds a call's start or its reply.
+fn index_of(steps: [Step], call: Int, is_start: Bool) -> Int? {
+  steps.find_where(step => step.event?.call == call and (step.event?.action == :start) == is_start)
+}
+
+// The notes that one row of a block calls for, in the ticket's words.
+fn notes_due(full: [Step], block: [Step], row: Int) -> List<Text> {
+  shown = block[row]
+  event = shown.event else return []
+  at = index_of(full, event.call, event.action == :start) else panic("a made-up event")
+  var due = List<Text>()
+  if shown.legacy.part == :late_reply and block[row - 1].legacy.state != :open {
+    if full[at - 1].legacy.state == :open { due.push("old ignored it") }
+  }
+
+  due
+}
+
+// Replays a printed block, and checks each row's note and its place. Returns the notes.
+fn check_notes(settings: Settings, full: [Step], printed: Str) -> List<Text> {
+  block = shadow.run(settings, trace.parse(printed))
+  table_lines = printed.lines().last_items(block.size + 1)
+  expect table_lines[0].starts_with("# reduced trace") and table_lines[0].ends_with("new")
+
+  bare = table_lines.map(line => line.cut_text("full run: ").0.trim_end())
+  width = bare.map(line => line.size).max() else panic("a block has rows")
+  var notes = List<Text>()
+  for row, line in table_lines[1..] {
+    due = notes_due(full, block, row)
+    if due.is_empty() {
+      expect line == bare[row + 1]
+    } else {
+      expect line == "{bare[row + 1].pad_end(width)}  full run: {due.join("; ")}"
+    }
+
+    notes.extend(due)
+  }
+
+  notes
+}
+
+test "each row has just the notes that the full run calls for, in every view" with scenarios {
+  set_time_limit(120s)
+  var notes = List<Text>()
+  with_tool(() => {
+    for seed in 0..40 {
+      settings = small_settings(u32(seed))
+      events = busy_trace(u32(seed), 60)
+      full = shadow.run(settings, events)
+      total = full.count(step => step.is_disagreement())
+      if total == 0 { continue }
+
+      command = "replay - {as_options(settings)}{if seed % 2 == 0 { "" } else { " --from-zero" }}"
+      printed = run_command(command, input: trace.format(events)).stdout
+      alone = run_command("{command} --disagreement {total}", input: trace.format(events)).stdout
+      blocks = printed.split_text("\n\n").filter(part => part.starts_with("# Disagreement"))
+      expect blocks.size == total
+      for block in blocks { notes.append(check_notes(settings, full, block)) }
+      notes.append(check_notes(settings, full, alone))
+    }
+  })
+
+  for kind in ["old ignored it"] { expect notes.count(note => note.starts_with(kind)) >= 2 }
 }
