@@ -21,6 +21,7 @@ None.
 9. With `--from-zero`, adding a block's amount to the time of any event in it gives that event's time
    in the full run. Without it, no time is moved and no block has an amount.
 10. Any block, saved and replayed with the same settings, goes through just the steps that it shows.
+11. Every note in a block is true of the full run, and every row that calls for one has it.
 
 ## Other rules
 - The required number of results guards only the step from closed to open. One failed trial reopens

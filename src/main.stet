@@ -3,6 +3,7 @@ import cli
 import io
 import system
 import ./breaker { Breaker }
+import ./notes { FullRun }
 import ./overview
 import ./reduce { Disagreement, Reducer }
 import ./report
@@ -81,44 +82,48 @@ fn print_disagreements(settings: Settings, steps: [Step], from_zero: Bool) -> In
     result == disputes(steps).size and print_disagreement.calls.size == result
   }
 
-  claim before print_disagreement(number, found) {
+  claim before print_disagreement(number, found, _) {
     number == print_disagreement.calls.size + 1 and disputes(steps).get(number - 1) == found.step
   }
 
   // Its reduced trace has been replayed by then, and has no event but the full trace's.
-  claim before print_disagreement(_, found) {
+  claim before print_disagreement(_, found, _) {
     reduce.was_replayed(settings, found) and reduce.is_drawn_from(found.reduced, events_of(steps))
   }
 
   // Each reply that it shows as late for the old breaker was late for it in the full run.
-  claim before print_disagreement(_, found) {
+  claim before print_disagreement(_, found, _) {
     reduce.is_drawn_from(late_for_old(found.replay), late_for_old(steps))
   }
 
   // It's moved just on request, and the moved trace goes through just the steps that it shows.
-  claim before print_disagreement(_, found) {
+  claim before print_disagreement(_, found, _) {
     (found.moved_by is not none) == from_zero and reduce.was_replayed_earlier(settings, found)
   }
+
+  // Its notes are worked out from the full run, up to the start of its disputed call.
+  claim before report.disagreement(_, found, full_run) { stops_at(full_run, steps, found.step) }
 
   // Reducing can take minutes, so whatever has been found is printed before it goes on.
   claim before reduce.reduce(_, _, _) {
     every Disagreement.confirm returned found { was_printed(found) }
   }
 
-  var reducer = Reducer.new(settings, from_zero), printed = 0
+  var reducer = Reducer.new(settings, from_zero), full_run = FullRun.new(), printed = 0
   for index, step in steps {
     // What's been printed is all that was disputed so far.
     invariant printed == print_disagreement.calls.size and printed == disputes(steps[..index]).size
     invariant reducer.settings == settings and reducer.history == events_of(steps[..index])
-    invariant reducer.from_zero == from_zero
+    invariant reducer.from_zero == from_zero and full_run.steps == steps[..index]
     invariant every reply in reducer.late { late_for_old(steps).has(reply) }
     invariant every Disagreement.confirm returned found { was_printed(found) }
 
     proof next_step_fits(steps, index)
+    full_run.follow(step)
     found = reducer.follow(step) else continue
     prove disputes(steps) == disputes(steps[..index]) + [step] + disputes(steps[index + 1..])
     printed += 1
-    print_disagreement(printed, found)
+    print_disagreement(printed, found, full_run)
   }
 
   printed
@@ -126,8 +131,14 @@ fn print_disagreements(settings: Settings, steps: [Step], from_zero: Bool) -> In
 
 spec fn disputes(steps: [Step]) -> [Step] { steps.filter(step => reduce.is_disputed(step)) }
 
+spec fn stops_at(full_run: FullRun, steps: [Step], step: Step) -> Bool {
+  full_run.steps.size <= steps.size
+    and full_run.steps == steps[..full_run.steps.size]
+    and full_run.steps.last() == step
+}
+
 spec fn was_printed(found: Disagreement) -> Bool {
-  any report.disagreement(_, worded) returned text {
+  any report.disagreement(_, worded, _) returned text {
     worded == found and io.write_stdout("\n{text}") returned _
   }
 }
@@ -143,10 +154,10 @@ proof fn next_step_fits(steps: [Step], index: Int) {
   trace.prefix_is_valid(events_of(steps), so_far.size)
 }
 
-fn print_disagreement(number: Int, found: Disagreement) {
+fn print_disagreement(number: Int, found: Disagreement, full_run: FullRun) {
   claim if succeeds { was_printed(found) }
 
-  io.write_stdout("\n{report.disagreement(number, found)}")
+  io.write_stdout("\n{report.disagreement(number, found, full_run)}")
 }
 
 // Returns the exit code.
@@ -167,22 +178,24 @@ fn print_alone(settings: Settings, steps: [Step], number: Positive, from_zero: B
   proved require trace.is_valid(events_of(steps))
   proved require every step in steps { step.answers_only_starts() }
 
-  claim before report.disagreement(shown, found) {
+  claim before report.disagreement(shown, found, _) {
     shown == number and disputes(steps).get(number - 1) == found.step
   }
 
   // It keeps the full report's rules for a reduced trace.
-  claim before report.disagreement(_, found) {
+  claim before report.disagreement(_, found, _) {
     reduce.was_replayed(settings, found) and reduce.is_drawn_from(found.reduced, events_of(steps))
   }
 
-  claim before report.disagreement(_, found) {
+  claim before report.disagreement(_, found, _) {
     reduce.is_drawn_from(late_for_old(found.replay), late_for_old(steps))
   }
 
-  claim before report.disagreement(_, found) {
+  claim before report.disagreement(_, found, _) {
     (found.moved_by is not none) == from_zero and reduce.was_replayed_earlier(settings, found)
   }
+
+  claim before report.disagreement(_, found, full_run) { stops_at(full_run, steps, found.step) }
 
   claim if succeeds {
     any report.disagreement returned text { io.write_stdout(text) returned _ }
@@ -197,7 +210,7 @@ fn print_alone(settings: Settings, steps: [Step], number: Positive, from_zero: B
   var reducer = Reducer.after(settings, steps[..index], from_zero)
   prove every reply in reducer.late { late_for_old(steps).has(reply) }
   found = reducer.follow(steps[index]) else panic("a disputed step has a disagreement")
-  io.write_stdout(report.disagreement(number, found))
+  io.write_stdout(report.disagreement(number, found, FullRun.new(steps[..index + 1])))
 }
 
 // The steps before any other make a valid trace, and their late replies are the whole run's too.

@@ -925,7 +925,7 @@ test "each row has just the notes that the full run calls for, in every view" wi
   set_time_limit(120s)
   var notes = List<Text>()
   with_tool(() => {
-    for seed in 0..40 {
+    for seed in 0..70 {
       settings = small_settings(u32(seed))
       events = busy_trace(u32(seed), 60)
       full = shadow.run(settings, events)

@@ -1,5 +1,6 @@
 // Words what the breakers did.
 import unicode
+import ./notes { FullRun, Notes }
 import ./overview { Outcomes, Split, Totals }
 import ./reduce { Disagreement }
 import ./shadow { Seen, Step }
@@ -41,25 +42,39 @@ table lateness(for_old: Bool, for_new: Bool) -> Str {
 }
 
 // Shows the reduced trace, with what each breaker does at every step. All but the events is in
-// comments, so the whole text can be replayed.
-pub fn disagreement(number: Int, found: Disagreement) -> Text {
+// comments, so the whole text can be replayed. `full_run` ends with the disagreement's step.
+pub fn disagreement(number: Int, found: Disagreement, full_run: FullRun) -> Text {
   step = found.step
   disputed = step.event else panic("a disagreement is about a call's start")
   amount = found.moved_by else 0
   var rows: List<List<Text>> = [["# reduced trace", "#", "old", "new"]]
   var before = (State.closed, State.closed)
-  for shown in found.replay.map(unmoved => unmoved.later_by(-amount)) {
+  for index, shown in found.replay.map(unmoved => unmoved.later_by(-amount)) {
     line = shown.event?.line() else "# {shown.at}"
-    rows.push([line, "#", reaction(shown.legacy, before.0), reaction(shown.replacement, before.1)])
+    var row: List<Text> = [
+      line,
+      "#",
+      reaction(shown.legacy, before.0),
+      reaction(shown.replacement, before.1),
+    ]
+    remarks = in_words(full_run.notes_on(found.replay, index))
+    if not remarks.is_empty() { row.push("full run: {remarks.join("; ")}") }
+    rows.push(row)
     before = (shown.legacy.state, shown.replacement.state)
   }
 
-  note = if found.moved_by is none { "" } else { "# Add {amount} ms for the full run's times.\n" }
+  move = if found.moved_by is none { "" } else { "# Add {amount} ms for the full run's times.\n" }
   """
     # Disagreement {number}: call {disputed.call} at {step.at - amount} ms
     # Old {verdict(step.legacy)}, and new {verdict(step.replacement)}.
-    {note}{unicode.format_table(rows, [])}
+    {move}{unicode.format_table(rows, [])}
     """
+}
+
+fn in_words(due: Notes) -> List<Text> {
+  var remarks = List<Text>()
+  if due.old_ignored_it { remarks.push("old ignored it") }
+  remarks
 }
 
 fn verdict(seen: Seen) -> Text { "{seen.part.label} it while {seen.state.label}" }

@@ -45,12 +45,18 @@ test "an overview groups the digits of counts and durations, but not of times or
     == "admitted 1,000 failed, refused 2,000 ok, open 3,000 ms, half-open 4,000 ms"
 }
 
+fn block_of(found: Disagreement, steps: [Step]) -> Text {
+  index = steps.find(found.step) else panic("a disagreement is a step of its run")
+  disagreement(7, found, FullRun.new(steps[..index + 1]))
+}
+
 test "a printed disagreement reads back as its reduced trace, and says who admitted the call" {
   var by_old = 0, by_new = 0
   for seed in 0..40 {
     settings = small_settings(u32(seed))
-    for found in disagreements(settings, shadow.run(settings, busy_trace(u32(seed), 50))) {
-      printed = disagreement(7, found)
+    steps = shadow.run(settings, busy_trace(u32(seed), 50))
+    for found in disagreements(settings, steps) {
+      printed = block_of(found, steps)
       events = trace.parse(printed)
       expect events == found.reduced
 
@@ -87,7 +93,7 @@ test "a moved block's amount gives back the full run's times, and its columns ar
     steps = shadow.run(settings, busy_trace(u32(seed), 50))
     plain = disagreements(settings, steps)
     for index, found in disagreements(settings, steps, from_zero: true) {
-      printed = disagreement(7, found)
+      printed = block_of(found, steps)
       lines = printed.lines()
       amount = try (try lines[2].words().get(2)).to_int()
       expect lines[2] == "# Add {amount} ms for the full run's times."
@@ -98,7 +104,7 @@ test "a moved block's amount gives back the full run's times, and its columns ar
 
       disputed = try events.last()
       expect lines[0] == "# Disagreement 7: call {disputed.call} at {disputed.at} ms"
-      expect columns(lines[3..]) == columns(disagreement(7, plain[index]).lines()[2..])
+      expect columns(lines[3..]) == columns(block_of(plain[index], steps).lines()[2..])
       if amount > 0 { moved += 1 }
     }
   }

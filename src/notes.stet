@@ -1,0 +1,72 @@
+// Leaving out events can change what the breakers do with the rest. This finds the rows of a
+// reduced trace that would tell a false story about the full run.
+import ./shadow { Step }
+import ./trace { Event }
+
+// What one row has to say about the full run.
+pub data Notes {
+  old_ignored_it: Bool,  // the old breaker heeds this late reply, but was really open
+}
+
+// What the notes need to know about the full run's steps so far.
+pub type FullRun {
+  pub readonly steps: ProofOnly<List<Step>> = proof_only([]),
+  is_old_open: Bool = false,
+  ignored: Set<Event> = Set(),  // the late replies that reached the old breaker while it was open
+}
+  claim @is_old_open == finds_old_open(@steps, @steps.size)
+  claim every reply: Event { @ignored.has(reply) == was_ignored(@steps, reply) }
+
+// The old breaker was open just before this step.
+spec fn finds_old_open(steps: [Step], index: Int) -> Bool {
+  0 < index <= steps.size and steps[index - 1].legacy.state == :open
+}
+
+spec fn was_ignored(steps: [Step], reply: Event) -> Bool {
+  any index in 0..steps.size {
+    steps[index].event == reply
+      and steps[index].legacy.part == :late_reply
+      and finds_old_open(steps, index)
+  }
+}
+
+pub fn FullRun.new(steps: [Step] = []) -> FullRun {
+  claim result.steps == steps
+
+  var full_run = FullRun {}
+  for index, step in steps {
+    invariant full_run.steps == steps[..index]
+
+    full_run.follow(step)
+  }
+
+  full_run
+}
+
+pub fn FullRun.follow(edit self, step: Step) {
+  claim @steps == old @steps + [step]
+
+  if step.event is some(event) {
+    if step.legacy.part == :late_reply and @is_old_open { @ignored.add(event) }
+  }
+
+  @is_old_open = step.legacy.state == :open
+  @steps = proof_only(@steps + [step])
+}
+
+// `block` is the replay of a reduced trace. The run has to have been followed as far as the start
+// of its disputed call, and no further.
+pub fn FullRun.notes_on(self, block: [Step], row: Size) -> Notes {
+  require row < block.size
+
+  claim result.old_ignored_it
+    == (block[row].event is some(reply)
+      and block[row].legacy.part == :late_reply
+      and not finds_old_open(block, row)
+      and was_ignored(@steps, reply))
+
+  shown = block[row]
+  event = shown.event else return Notes { old_ignored_it: false }
+  is_heeded = shown.legacy.part == :late_reply and block.get(row - 1)?.legacy.state != :open
+  Notes { old_ignored_it: is_heeded and @ignored.has(event) }
+}
