@@ -944,3 +944,82 @@ test "each row has just the notes that the full run calls for, in every view" wi
 
   for kind in ["old ignored it"] { expect notes.count(note => note.starts_with(kind)) >= 2 }
 }
+
+test "a hung call that had really replied gets a note" with scenarios {
+  input = """
+    0 start 1
+    100 start 2
+    200 fail 2
+    1200 fail 1
+    1700 start 3
+    2700 fail 3
+    2800 start 4
+    3800 start 5
+    4800 fail 4
+    5800 start 6
+    """
+  printed = """
+    # Disagreement 4: call 6 at 5800 ms
+    # Old admitted it while half-open, and new refused it while half-open.
+    # reduced trace  #  old                   new
+    0 start 1        #  admitted              admitted
+    100 start 2      #  admitted              admitted
+    200 fail 2       #  reply, now open       reply, now open
+    # 1200           #  now half-open         now half-open
+    1200 fail 1      #  late reply, now open  late reply
+    1700 start 3     #  refused               admitted         full run: replied before call 6
+    # 2200           #  now half-open         -
+    5800 start 6     #  admitted              refused
+
+    """
+  options = "--min-results 1 --max-trials 1 --trials-to-close 1 --disagreement 4"
+  check_replay(options, input, printed)
+}
+
+test "a hung call that only replied after the disputed call gets none" with scenarios {
+  input = """
+    0 start 1
+    100 start 2
+    200 fail 2
+    1200 fail 1
+    1700 start 3
+    5800 start 4
+    5900 ok 3
+    """
+  printed = """
+    State timelines
+      ms  old        new        after
+       0  closed     closed
+     200  open       open       call 2 failed
+    1200  half-open  half-open  a cool-down ended
+    1200  open       half-open  call 1 failed, late
+    2200  half-open  half-open  a cool-down ended
+    5900  half-open  closed     call 3 succeeded
+
+    # Disagreement 1: call 3 at 1700 ms
+    # Old refused it while open, and new admitted it while half-open.
+    # reduced trace  #  old                   new
+    0 start 1        #  admitted              admitted
+    100 start 2      #  admitted              admitted
+    200 fail 2       #  reply, now open       reply, now open
+    # 1200           #  now half-open         now half-open
+    1200 fail 1      #  late reply, now open  late reply
+    1700 start 3     #  refused               admitted
+
+    # Disagreement 2: call 4 at 5800 ms
+    # Old admitted it while half-open, and new refused it while half-open.
+    # reduced trace  #  old                   new
+    0 start 1        #  admitted              admitted
+    100 start 2      #  admitted              admitted
+    200 fail 2       #  reply, now open       reply, now open
+    # 1200           #  now half-open         now half-open
+    1200 fail 1      #  late reply, now open  late reply
+    1700 start 3     #  refused               admitted
+    # 2200           #  now half-open         -
+    5800 start 4     #  admitted              refused
+
+    Of 4 calls, old admitted 3 and new admitted 3. They disagreed about 2.
+
+    """
+  check_replay("--min-results 1 --max-trials 1 --trials-to-close 1", input, printed)
+}
