@@ -891,6 +891,14 @@ fn notes_due(full: [Step], block: [Step], row: Int) -> List<Text> {
   event = shown.event else return []
   at = index_of(full, event.call, event.action == :start) else panic("a made-up event")
   var due = List<Text>()
+  if event.action == :start and index_of(block, event.call, false) is none {
+    disputed = block.last()?.event else panic("a block ends with a call")
+    until = index_of(full, disputed.call, true) else panic("a made-up call")
+    if index_of(full, event.call, false) is some(reply) and reply < until {
+      due.push("replied before call {disputed.call}")
+    }
+  }
+
   if shown.legacy.part == :late_reply and block[row - 1].legacy.state != :open {
     if full[at - 1].legacy.state == :open { due.push("old ignored it") }
   }
@@ -942,7 +950,9 @@ test "each row has just the notes that the full run calls for, in every view" wi
     }
   })
 
-  for kind in ["old ignored it"] { expect notes.count(note => note.starts_with(kind)) >= 2 }
+  for kind in ["old ignored it", "replied before"] {
+    expect notes.count(note => note.starts_with(kind)) >= 2
+  }
 }
 
 test "a hung call that had really replied gets a note" with scenarios {
