@@ -5,21 +5,28 @@ import ./trace { Event }
 
 // What one row has to say about the full run.
 pub data Notes {
-  old_ignored_it: Bool,  // the old breaker heeds this late reply, but was really open
+  had_replied: Bool = false,     // this call's reply is left out, but came before the disputed call
+  old_ignored_it: Bool = false,  // the old breaker heeds this late reply, but was really open
 }
 
 // What the notes need to know about the full run's steps so far.
 pub type FullRun {
   pub readonly steps: ProofOnly<List<Step>> = proof_only([]),
   is_old_open: Bool = false,
+  replied: Set<Int> = Set(),
   ignored: Set<Event> = Set(),  // the late replies that reached the old breaker while it was open
 }
   claim @is_old_open == finds_old_open(@steps, @steps.size)
+  claim every call: Int { @replied.has(call) == has_reply(@steps, call) }
   claim every reply: Event { @ignored.has(reply) == was_ignored(@steps, reply) }
 
 // The old breaker was open just before this step.
 spec fn finds_old_open(steps: [Step], index: Int) -> Bool {
   0 < index <= steps.size and steps[index - 1].legacy.state == :open
+}
+
+spec fn has_reply(steps: [Step], call: Int) -> Bool {
+  any step in steps { step.event is some(event) and event.call == call and event.action != :start }
 }
 
 spec fn was_ignored(steps: [Step], reply: Event) -> Bool {
@@ -47,6 +54,7 @@ pub fn FullRun.follow(edit self, step: Step) {
   claim @steps == old @steps + [step]
 
   if step.event is some(event) {
+    if event.action != :start { @replied.add(event.call) }
     if step.legacy.part == :late_reply and @is_old_open { @ignored.add(event) }
   }
 
@@ -59,14 +67,26 @@ pub fn FullRun.follow(edit self, step: Step) {
 pub fn FullRun.notes_on(self, block: [Step], row: Size) -> Notes {
   require row < block.size
 
+  claim result.had_replied
+    == (block[row].event is some(start)
+      and start.action == :start
+      and not has_reply(block, start.call)
+      and has_reply(@steps, start.call))
+
   claim result.old_ignored_it
     == (block[row].event is some(reply)
+      and reply.action != :start
       and block[row].legacy.part == :late_reply
       and not finds_old_open(block, row)
       and was_ignored(@steps, reply))
 
   shown = block[row]
-  event = shown.event else return Notes { old_ignored_it: false }
+  event = shown.event else return Notes {}
+  if event.action == :start {
+    is_answered = block.any(step => step.event?.call == event.call and step.event?.action != :start)
+    return Notes { had_replied: @replied.has(event.call) and not is_answered }
+  }
+
   is_heeded = shown.legacy.part == :late_reply and block.get(row - 1)?.legacy.state != :open
   Notes { old_ignored_it: is_heeded and @ignored.has(event) }
 }

@@ -57,7 +57,7 @@ pub fn disagreement(number: Int, found: Disagreement, full_run: FullRun) -> Text
       reaction(shown.legacy, before.0),
       reaction(shown.replacement, before.1),
     ]
-    remarks = in_words(full_run.notes_on(found.replay, index))
+    remarks = in_words(full_run.notes_on(found.replay, index), disputed.call)
     if not remarks.is_empty() { row.push("full run: {remarks.join("; ")}") }
     rows.push(row)
     before = (shown.legacy.state, shown.replacement.state)
@@ -71,8 +71,9 @@ pub fn disagreement(number: Int, found: Disagreement, full_run: FullRun) -> Text
     """
 }
 
-fn in_words(due: Notes) -> List<Text> {
+fn in_words(due: Notes, disputed_call: Int) -> List<Text> {
   var remarks = List<Text>()
+  if due.had_replied { remarks.push("replied before call {disputed_call}") }
   if due.old_ignored_it { remarks.push("old ignored it") }
   remarks
 }
