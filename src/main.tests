@@ -1033,3 +1033,85 @@ test "a hung call that only replied after the disputed call gets none" with scen
     """
   check_replay("--min-results 1 --max-trials 1 --trials-to-close 1", input, printed)
 }
+
+test "a disagreement that never happened gets a note" with scenarios {
+  input = """
+    0 start 1
+    100 start 2
+    1100 start 3
+    1200 start 4
+    2200 start 5
+    2700 fail 2
+    2800 ok 5
+    3800 ok 1
+    3900 fail 4
+    4000 start 6
+    4100 start 7
+    4200 ok 3
+    5200 start 8
+    """
+  printed = """
+    State timelines
+      ms  old        new        after
+       0  closed     closed
+    2800  open       open       call 5 succeeded
+    3800  half-open  half-open  a cool-down ended
+    3800  closed     half-open  call 1 succeeded, late
+    4200  open       half-open  call 3 succeeded, late
+    5200  half-open  half-open  a cool-down ended
+
+    # Disagreement 1: call 8 at 5200 ms
+    # Old admitted it while half-open, and new refused it while half-open.
+    # reduced trace  #  old                   new
+    100 start 2      #  admitted              admitted
+    1200 start 4     #  admitted              admitted
+    2200 start 5     #  admitted              admitted
+    2700 fail 2      #  reply                 reply
+    2800 ok 5        #  reply, now open       reply, now open
+    # 3800           #  now half-open         now half-open
+    3900 fail 4      #  late reply, now open  late reply
+    4000 start 6     #  refused               admitted         full run: both admitted
+    4100 start 7     #  refused               admitted         full run: both admitted
+    # 4900           #  now half-open         -
+    5200 start 8     #  admitted              refused
+
+    Of 8 calls, old admitted 8 and new admitted 7. They disagreed about 1.
+
+    """
+  check_replay("--min-results 2 --trials-to-close 1", input, printed)
+}
+
+test "a moved block has its notes too" with scenarios {
+  input = """
+    1799251200037 start 1
+    1799251201037 start 2
+    1799251202037 fail 1
+    1799251203037 fail 2
+    1799251203137 start 3
+    1799251204137 ok 3
+    1799251205137 start 4
+    1799251206137 start 5
+    1799251206237 fail 5
+    1799251207237 ok 4
+    1799251207737 start 6
+    1799251208237 start 7
+    """
+  printed = """
+    # Disagreement 3: call 7 at 8200 ms
+    # Old admitted it while closed, and new refused it while half-open.
+    # Add 1799251200037 ms for the full run's times.
+    # reduced trace  #  old                   new
+    0 start 1        #  admitted              admitted
+    1000 start 2     #  admitted              admitted
+    2000 fail 1      #  reply, now open       reply, now open
+    # 3000           #  now half-open         now half-open
+    3000 fail 2      #  late reply, now open  late reply
+    3100 start 3     #  refused               admitted         full run: replied before call 7
+    # 4000           #  now half-open         -
+    5100 start 4     #  admitted              refused          full run: both admitted
+    7200 ok 4        #  reply, now closed     -
+    8200 start 7     #  admitted              refused
+
+    """
+  check_replay("{hasty} --max-trials 1 --disagreement 3 --from-zero", input, printed)
+}

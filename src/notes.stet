@@ -26,7 +26,9 @@ spec fn finds_old_open(steps: [Step], index: Int) -> Bool {
 }
 
 spec fn has_reply(steps: [Step], call: Int) -> Bool {
-  any step in steps { step.event is some(event) and event.call == call and event.action != :start }
+  any step in steps {
+    step.event is some(event) and event.call == call and event.action != :start
+  }
 }
 
 spec fn was_ignored(steps: [Step], reply: Event) -> Bool {
