@@ -891,6 +891,17 @@ fn notes_due(full: [Step], block: [Step], row: Int) -> List<Text> {
   event = shown.event else return []
   at = index_of(full, event.call, event.action == :start) else panic("a made-up event")
   var due = List<Text>()
+  parts = (shown.legacy.part, shown.replacement.part)
+  real = (full[at].legacy.part, full[at].replacement.part)
+  if parts is (:admitted, :refused) | (:refused, :admitted) and real != parts {
+    due.push(match real {
+      (:admitted, :admitted) => "both admitted"
+      (:admitted, _) => "only old admitted"
+      (_, :admitted) => "only new admitted"
+      else => "both refused"
+    })
+  }
+
   if event.action == :start and index_of(block, event.call, false) is none {
     disputed = block.last()?.event else panic("a block ends with a call")
     until = index_of(full, disputed.call, true) else panic("a made-up call")
@@ -923,7 +934,7 @@ fn check_notes(settings: Settings, full: [Step], printed: Str) -> List<Text> {
       expect line == "{bare[row + 1].pad_end(width)}  full run: {due.join("; ")}"
     }
 
-    notes.extend(due)
+    notes.push(due.join("; "))
   }
 
   notes
@@ -950,8 +961,11 @@ test "each row has just the notes that the full run calls for, in every view" wi
     }
   })
 
-  for kind in ["old ignored it", "replied before"] {
-    expect notes.count(note => note.starts_with(kind)) >= 2
+  expect notes.any(note => note.contains("; "))
+  for kind in [
+    "old ignored it", "replied", "both admitted", "both refused", "only old", "only new",
+  ] {
+    expect notes.count(note => note.contains(kind)) >= 2
   }
 }
 
