@@ -940,25 +940,64 @@ fn check_notes(settings: Settings, full: [Step], printed: Str) -> List<Text> {
   notes
 }
 
+// Checks every block of the full report, and the last one alone. Returns their notes.
+fn check_report(settings: Settings, events: [Event], view: Str) -> List<Text> {
+  full = shadow.run(settings, events)
+  total = full.count(step => step.is_disagreement())
+  if total == 0 { return [] }
+
+  command = "replay - {as_options(settings)} {view}"
+  printed = run_command(command, input: trace.format(events)).stdout
+  alone = run_command("{command} --disagreement {total}", input: trace.format(events)).stdout
+  blocks = printed.split_text("\n\n").filter(part => part.starts_with("# Disagreement"))
+  expect blocks.size == total
+  blocks.flat_map(block => check_notes(settings, full, block)) + check_notes(settings, full, alone)
+}
+
+// Drawn traces seldom have a block that shows a disagreement backward. These have one each way.
+const shown_backward: List<Text> = [
+  """
+    200 start 1
+    300 start 2
+    600 fail 1
+    2300 fail 2
+    2400 start 3
+    2500 ok 3
+    2500 start 4
+    5600 start 5
+    5700 start 6
+    6900 fail 4
+    7900 start 7
+    """,
+  """
+    600 start 1
+    1200 start 2
+    1300 start 3
+    1300 fail 3
+    2300 fail 1
+    2300 start 4
+    3400 start 5
+    3700 ok 4
+    4900 start 6
+    7000 ok 2
+    7700 fail 6
+    7800 start 7
+    7900 fail 7
+    8900 start 8
+    """,
+]
+
 test "each row has just the notes that the full run calls for, in every view" with scenarios {
   set_time_limit(120s)
   var notes = List<Text>()
   with_tool(() => {
     for seed in 0..70 {
-      settings = small_settings(u32(seed))
-      events = busy_trace(u32(seed), 60)
-      full = shadow.run(settings, events)
-      total = full.count(step => step.is_disagreement())
-      if total == 0 { continue }
-
-      command = "replay - {as_options(settings)}{if seed % 2 == 0 { "" } else { " --from-zero" }}"
-      printed = run_command(command, input: trace.format(events)).stdout
-      alone = run_command("{command} --disagreement {total}", input: trace.format(events)).stdout
-      blocks = printed.split_text("\n\n").filter(part => part.starts_with("# Disagreement"))
-      expect blocks.size == total
-      for block in blocks { notes.append(check_notes(settings, full, block)) }
-      notes.append(check_notes(settings, full, alone))
+      view = if seed % 2 == 0 { "" } else { "--from-zero" }
+      notes.append(check_report(small_settings(u32(seed)), busy_trace(u32(seed), 60), view))
     }
+
+    settings = Settings { min_results: 1, max_trials: 1, trials_to_close: 1 }
+    for text in shown_backward { notes.append(check_report(settings, trace.parse(text), "")) }
   })
 
   expect notes.any(note => note.contains("; "))

@@ -73,9 +73,17 @@ pub fn disagreement(number: Int, found: Disagreement, full_run: FullRun) -> Text
 
 fn in_words(due: Notes, disputed_call: Int) -> List<Text> {
   var remarks = List<Text>()
+  if due.answers is some(real) { remarks.push(who_admitted(real.by_old, real.by_new)) }
   if due.had_replied { remarks.push("replied before call {disputed_call}") }
   if due.old_ignored_it { remarks.push("old ignored it") }
   remarks
+}
+
+table who_admitted(by_old: Bool, by_new: Bool) -> Str {
+  true  | true  => "both admitted"
+  true  | false => "only old admitted"
+  false | true  => "only new admitted"
+  false | false => "both refused"
 }
 
 fn verdict(seen: Seen) -> Text { "{seen.part.label} it while {seen.state.label}" }
