@@ -1,0 +1,24 @@
+#!/bin/sh
+# Times the built program, $PROGRAM, on logs of ordinary incidents. It starts in an empty folder.
+set -eu
+here=$(dirname "$0")
+
+# Replays the file log with these options. It has to print its disagreements in that many seconds.
+within() {
+  seconds=$1
+  shift
+  code=0
+  timeout "$seconds" "$PROGRAM" replay log "$@" > out 2> err || code=$?
+  [ "$code" = 1 ] && grep -q '^# Disagreement' out ||
+    { echo "$recipe $*: not done in $seconds s, exit code $code: $(cat err)"; exit 1; }
+}
+
+make_log() {
+  recipe="$*"
+  script=$1
+  shift
+  python3 "$here/$script" "$@" > log
+}
+
+make_log busy.py 2000 20 1
+within 10 --disagreement 1
