@@ -22,3 +22,13 @@ make_log() {
 
 make_log busy.py 2000 20 1
 within 10 --disagreement 1
+
+# Whatever the seed and the rate, so are the first disagreement, the last and one between.
+check_some() {
+  make_log "$@"
+  total=$("$PROGRAM" replay log --overview | tail -1 | sed 's/.* //' | tr -d ,.)
+  for number in 1 $(((total + 1) / 2)) "$total"; do within 10 --disagreement "$number"; done
+}
+
+for seed in 2 3 16 37; do check_some busy.py 2000 20 "$seed"; done
+check_some busy.py 500 80 4
