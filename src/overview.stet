@@ -1,6 +1,6 @@
 // Works out where the breakers parted in a run, and how each of them served its callers.
 import ./reduce { is_disputed }
-import ./settings { Millis, Settings }
+import ./settings { Settings }
 import ./shadow { Seen, Step }
 import ./state { State }
 import ./trace { Action, Event }
@@ -100,7 +100,7 @@ pub fn splits(settings: Settings, steps: [Step]) -> List<Split> {
       if index >= until and parts_breakers(step) {
         // These are dropped for good, so that a later split doesn't go through them again.
         if state == :closed {
-          counted.retain(reply => is_in_window(settings, reply, event.at))
+          counted.retain(reply => settings.is_in_window(reply.at, event.at))
         }
 
         split = split_from(steps, index, counted, numbered, replies)
@@ -123,11 +123,6 @@ fn parts_breakers(step: Step) -> Bool {
 
 fn leaves_both_closed(step: Step) -> Bool {
   step.legacy.state == :closed and step.replacement.state == :closed
-}
-
-// The Go window only gives counts, so this repeats its rule for when a result expires.
-fn is_in_window(settings: Settings, reply: Event, now: Millis) -> Bool {
-  now / settings.bucket_ms - reply.at / settings.bucket_ms < settings.buckets
 }
 
 // Returns the split that begins at the step `from`, which comes after `numbered` disagreements.

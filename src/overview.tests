@@ -1,5 +1,6 @@
 import ./rolling { Window }
 import ./samples { busy_trace, small_settings }
+import ./settings { Millis }
 import ./traffic
 
 // A slow model of the splits, which looks back or ahead through the run for each thing it needs.

@@ -1,4 +1,5 @@
 // Cuts a trace down to what it takes to show a disagreement.
+import ./deciding
 import ./settings { Millis, Settings }
 import ./shadow { Step, events_of, late_for_old }
 import ./trace { Event, Trace, can_precede, has_start, is_in_order, is_valid }
@@ -196,6 +197,28 @@ fn Goal.attempt(self, take events: Trace) -> Trace? {
   }
 }
 
+// `shrink` is quick on a trace of this many events, whatever they are.
+const short_trace = 64
+
+// Like `attempt`, but it also cuts a long trace down to its deciding calls if it can. `shrink`
+// takes minutes to thin out a full window, since most of its cuts make the breakers open at another
+// time.
+fn Goal.rough_cut(self, events: [Event]) -> Trace? {
+  proved require @can_follow(events)
+  claim if result is some(met) { @can_follow(met) and is_drawn_from(met, events) }
+
+  if events.size <= short_trace { return @attempt(events) }
+
+  replay = shadow.run(@settings, events + [@start])
+  if replay.last() != @step { return none }
+
+  calls = deciding.calls(@settings, replay)
+  if @attempt(events.filter(event => calls.has(event.call))) is some(thinned) { return thinned }
+
+  // Leaving out the falsely late calls can take dozens of long replays, so start further back.
+  if @falsely_late(replay).is_empty() { events } else { none }
+}
+
 // Returns how much earlier a reduced trace can be, and still go through the steps of its `replay`.
 // That's back to 0 ms if possible. But the window's buckets are counted from 0 ms, so it can change
 // which results are counted together. Moving by whole buckets changes nothing.
@@ -229,16 +252,17 @@ fn reduce(history: [Event], guess: [Event], goal: Goal) -> Trace {
   proved require goal.can_follow(history), is_in_order(guess), is_drawn_from(guess, history)
   claim goal.can_follow(result) and is_drawn_from(result, history)
 
-  if goal.attempt(without_orphans(guess)) is some(by_guess) { return shrink(by_guess, goal) }
+  if goal.rough_cut(without_orphans(guess)) is some(by_guess) { return shrink(by_guess, goal) }
 
-  var size = 64
+  var size = short_trace
   while size < history.size {
     latest = without_orphans(history.last_items(size))
-    if goal.attempt(latest) is some(by_latest) { return shrink(by_latest, goal) }
+    if goal.rough_cut(latest) is some(by_latest) { return shrink(by_latest, goal) }
     size *= 2
   }
 
-  shrink(history, goal)
+  by_all = goal.rough_cut(history) else panic("a run that's replayed goes another way")
+  shrink(by_all, goal)
 }
 
 // Returns a part of `events` that meets the goal, as the whole does, and that doesn't without any

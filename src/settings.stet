@@ -21,3 +21,8 @@ pub data Settings {
 }
 
 pub Settings is cli.Cli
+
+// The Go window only gives counts, so this repeats its rule for when a result expires.
+pub fn Settings.is_in_window(self, result_at: Millis, now: Millis) -> Bool {
+  now / @bucket_ms - result_at / @bucket_ms < @buckets
+}
