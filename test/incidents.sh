@@ -22,6 +22,11 @@ make_log() {
 
 make_log busy.py 2000 20 1
 within 10 --disagreement 1
+make_log outage.py 10 600 1
+within 10 --disagreement 1000
+within 10 --disagreement 1094
+make_log outage.py 10 120 1
+within 30
 
 # Whatever the seed and the rate, so are the first disagreement, the last and one between.
 check_some() {
