@@ -1,3 +1,5 @@
+import random
+import ./old_breaker { Legacy }
 import ./samples { busy_trace, disagreements, small_settings }
 import ./traffic
 
@@ -233,4 +235,42 @@ test "a reduced trace doesn't move to 0 ms if it would keep both rules by other 
   expect found.reduced == events and found.moved_by == 2
   expect holds_earlier(settings, late_replies(steps), found, 3)
   expect not reads_alike_earlier(settings, found, 3)
+}
+
+// Ten calls a second. They're slow for a second, then fail at once for a while, and then succeed.
+fn outage(seed: Int, seconds: Int) -> Trace {
+  var rng = random.new(seed), events = List<Event>()
+  for call in 0..10 * (seconds + 4) {
+    at = call * 100
+    is_down = 10 <= call < 10 + 10 * seconds
+    took = if call < 10 { rng.between(1500, 5000) } else { rng.between(1, 5) }
+    events.push(Event { at, action: :start, call })
+    events.push(Event { at: at + took, action: if is_down { :fail } else { :ok }, call })
+  }
+
+  events.sorted_by(event => event.at)
+}
+
+test "a long outage is reduced to a short trace, for the cost of ten replays" {
+  set_time_limit(120s)
+  var total = 0
+  for seed in 0..60 {
+    events = outage(seed, 40)
+    steps = shadow.run(Settings {}, events)
+
+    // In its last second, one breaker admits a trial, and then the other.
+    for index, step in steps {
+      if not (40_000 <= step.at < 41_100 and step.is_disagreement()) { continue }
+
+      var reducer = Reducer.after(Settings {}, steps[..index])
+      asked = Legacy.start.calls.size
+      found = try reducer.follow(step)
+      expect Legacy.start.calls.size - asked <= 5 * events.size
+      expect found.reduced.size <= 40
+      check_reduction(Settings {}, events, late_replies(steps), found)
+      total += 1
+    }
+  }
+
+  expect total >= 6
 }

@@ -37,3 +37,9 @@ check_some() {
 
 for seed in 2 3 16 37; do check_some busy.py 2000 20 "$seed"; done
 check_some busy.py 500 80 4
+
+# In each of these, the breakers stay apart for the whole outage.
+check_some outage.py 5 600 4
+check_some outage.py 10 600 19
+check_some outage.py 20 600 63
+check_some outage.py 50 600 94
