@@ -200,9 +200,9 @@ fn Goal.attempt(self, take events: Trace) -> Trace? {
 // `shrink` is quick on a trace of this many events, whatever they are.
 const short_trace = 64
 
-// Like `attempt`, but it also cuts a long trace down to its deciding calls if it can. `shrink`
-// takes minutes to thin out a full window, since most of its cuts make the breakers open at another
-// time.
+// Like `attempt`, but it also makes the big cuts in a long trace that `shrink` would take minutes
+// over. Almost any run of events that's left out of a full window, or of a long outage, makes a
+// breaker open at another time.
 fn Goal.rough_cut(self, events: [Event]) -> Trace? {
   proved require @can_follow(events)
   claim if result is some(met) { @can_follow(met) and is_drawn_from(met, events) }
@@ -213,10 +213,47 @@ fn Goal.rough_cut(self, events: [Event]) -> Trace? {
   if replay.last() != @step { return none }
 
   calls = deciding.calls(@settings, replay)
-  if @attempt(events.filter(event => calls.has(event.call))) is some(thinned) { return thinned }
+  thinned = @attempt(of_calls(events, calls))
 
   // Leaving out the falsely late calls can take dozens of long replays, so start further back.
-  if @falsely_late(replay).is_empty() { events } else { none }
+  if thinned is none and not @falsely_late(replay).is_empty() { return none }
+
+  kept = thinned else events
+  parting = replay.filter(step => step.event is not none).find_where(step => has_one_closed(step))
+  split_at = parting else return kept
+  @skip_ahead(events, split_at + 1, calls, kept.size / 2) else kept
+}
+
+// Once just one breaker is closed, the two stay apart through any pause. So this tries going
+// straight from the events before `parted` to the last few, in fewer than `limit` events all told.
+fn Goal.skip_ahead(self, events: [Event], parted: Size, calls: Set<Int>, limit: Int) -> Trace? {
+  proved require @can_follow(events)
+  claim if result is some(met) { @can_follow(met) and is_drawn_from(met, events) }
+
+  // A trial whose reply was skipped would hold its place for good.
+  rest = events[parted..]
+  beginning = of_calls(events[..parted], calls.difference(Set.of(rest.map(event => event.call))))
+
+  // The ending has to open the closed breaker at just the right time. That can take calls that are
+  // close together, or only the deciding ones, which are further apart.
+  endings = [of_calls(rest, calls), copy rest]
+  for size in 1..limit - beginning.size {
+    for ending in endings {
+      if size > ending.size or ending[ending.size - size].action != :start { continue }
+      candidate = without_orphans(beginning[..] + ending.last_items(size))
+      if @attempt(candidate) is some(met) { return met }
+    }
+  }
+
+  none
+}
+
+fn has_one_closed(step: Step) -> Bool {
+  (step.legacy.state == :closed) != (step.replacement.state == :closed)
+}
+
+fn of_calls(events: [Event], calls: Set<Int>) -> List<Event> {
+  events.filter(event => calls.has(event.call))
 }
 
 // Returns how much earlier a reduced trace can be, and still go through the steps of its `replay`.
@@ -307,5 +344,5 @@ fn without_orphans(events: [Event]) -> Trace {
 
   started = Set.of(events.filter(event => event.action == :start).map(event => event.call))
   prove every call: Int { started.has(call) == has_start(events, call) }
-  events.filter(event => started.has(event.call))
+  of_calls(events, started)
 }
