@@ -62,11 +62,7 @@ pub fn FullRun.new(steps: [Step] = []) -> FullRun {
   claim result.steps == steps
 
   var full_run = FullRun {}
-  for index, step in steps {
-    invariant full_run.steps == steps[..index]
-
-    full_run.follow(step)
-  }
+  for step in steps { full_run.follow(step) }
 
   full_run
 }
