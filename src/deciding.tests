@@ -29,7 +29,7 @@ test "a failure that has left the window isn't kept" {
 }
 
 test "one breaker's trial counts toward the results that open the other" {
-  // Call 1 closes the old breaker. It then counts trial 5, so of 6 and 7 it only needs the last.
+  // Call 1 closes the old breaker. It then counts trial 5, so of 6 to 8 it only needs the last.
   text = """
     0 start 1
     0 start 2
@@ -43,9 +43,11 @@ test "one breaker's trial counts toward the results that open the other" {
     1000 fail 5
     1000 start 6
     1000 start 7
+    1000 start 8
     1000 ok 6
     1000 fail 7
+    1000 fail 8
     """
-  settings = Settings { min_results: 2, failure_percent: 60, trials_to_close: 1 }
-  expect deciding(settings, text) == [1, 3, 4, 5, 7]
+  settings = Settings { min_results: 2, failure_percent: 70, trials_to_close: 1 }
+  expect deciding(settings, text) == [1, 3, 4, 5, 8]
 }

@@ -237,6 +237,54 @@ test "a reduced trace doesn't move to 0 ms if it would keep both rules by other 
   expect not reads_alike_earlier(settings, found, 3)
 }
 
+test "a block whose new breaker would open a reply sooner from 0 ms moves by whole buckets" {
+  events = trace.parse("""
+    83480 start 834
+    83575 start 835
+    83580 ok 834
+    83667 ok 835
+    84086 start 839
+    85038 start 850
+    85171 fail 850
+    85212 start 851
+    85292 fail 851
+    86307 start 867
+    86389 ok 867
+    86413 start 869
+    86513 ok 839
+    86519 start 870
+    87953 start 882
+    88037 start 883
+    88087 fail 882
+    88129 fail 883
+    88295 ok 869
+    88963 ok 870
+    89052 start 892
+    90458 start 909
+    90658 start 911
+    90685 ok 911
+    90708 ok 892
+    90742 start 913
+    90742 start 914
+    90794 ok 914
+    90857 fail 913
+    92477 start 932
+    92498 fail 932
+    92600 start 933
+    92651 fail 933
+    92723 start 934
+    92742 fail 934
+    93610 start 944
+    93741 fail 944
+    93775 start 946
+    93800 start 947
+    93807 ok 946
+    93828 ok 947
+    94072 start 949
+    """)
+  expect amount_to_move(Settings {}, events, shadow.run(Settings {}, events)) == 83400
+}
+
 // Ten calls a second. They're slow for a second, then fail at once for a while, and then succeed.
 fn outage(seed: Int, seconds: Int) -> Trace {
   var rng = random.new(seed), events = List<Event>()
