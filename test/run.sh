@@ -35,17 +35,20 @@ for case in case*; do
 done
 
 # So can each one that's moved, from a log with real times. Some of these don't hold at 0 ms.
-"$PROGRAM" trace --seed 7 | awk '{ printf "%.0f %s %s\n", $1 + 1799251200000, $2, $3 }' > log
-expect_exit 1 replay log --buckets 3 --from-zero
-mv out report
-awk '/^# Disagreement/ { file = "moved" ++n } /^$/ { close(file); file = "" } file { print > file }' report
-expect_text report "They disagreed about $(ls moved* | wc -l)."
 off_zero=0
-for case in moved*; do
-  grep -q '^0 start' "$case" || off_zero=$((off_zero + 1))
-  expect_exit 1 replay "$case" --buckets 3
-  grep -A1 -F -- "$(head -1 "$case" | cut -d: -f2)" out > found || true
-  expect_text found "$(sed -n 2p "$case")"
+for seed in 7 10; do
+  "$PROGRAM" trace --seed "$seed" | awk '{ printf "%.0f %s %s\n", $1 + 1799251200000, $2, $3 }' > log
+  expect_exit 1 replay log --buckets 3 --from-zero
+  mv out report
+  awk '/^# Disagreement/ { file = "moved" ++n } /^$/ { close(file); file = "" } file { print > file }' report
+  expect_text report "They disagreed about $(ls moved* | wc -l)."
+  for case in moved*; do
+    grep -q '^0 start' "$case" || off_zero=$((off_zero + 1))
+    expect_exit 1 replay "$case" --buckets 3
+    grep -A1 -F -- "$(head -1 "$case" | cut -d: -f2)" out > found || true
+    expect_text found "$(sed -n 2p "$case")"
+  done
+  rm moved*
 done
 [ "$off_zero" -gt 0 ] || { echo "no block had to move by whole buckets"; exit 1; }
 
