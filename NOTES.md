@@ -1,7 +1,9 @@
 # Notes
 
 ## Open questions about the spec
-None.
+- **May a very long block have events to spare?** Some disagreements need every trial of a long outage,
+  and checking that none of them can go takes over a minute (README.md, "How long it takes"). Today
+  every block is checked, however long it is.
 
 ## Rules that must always hold
 1. Neither breaker goes from closed to open on fewer than the required number of results.
