@@ -1,4 +1,6 @@
 import random
+import server/scenarios
+import ./main { check_command }
 import ./old_breaker { Legacy }
 import ./samples { busy_trace, disagreements, small_settings }
 import ./traffic
@@ -321,4 +323,123 @@ test "a long outage is reduced to a short trace, for the cost of ten replays" {
   }
 
   expect total >= 6
+}
+
+// Many traces would show each of these disagreements with nothing to spare. The tests fix which one
+// the search finds, so that a change to its stages or their order doesn't go unnoticed.
+test "the events that are kept of seed 2's disagreement 17 don't change" with scenarios {
+  printed = """
+    # Disagreement 17: call 79 at 7897 ms
+    # Old refused it while half-open, and new admitted it while closed.
+    # reduced trace  #  old                new
+    755 start 7      #  admitted           admitted
+    988 start 11     #  admitted           admitted
+    1142 start 13    #  admitted           admitted
+    1314 start 15    #  admitted           admitted
+    1389 start 16    #  admitted           admitted
+    1422 start 17    #  admitted           admitted
+    1440 fail 17     #  reply              reply
+    1454 start 18    #  admitted           admitted
+    1458 fail 15     #  reply              reply
+    1472 fail 16     #  reply              reply
+    1528 fail 18     #  reply, now open    reply, now open
+    # 2528           #  now half-open      now half-open
+    2592 start 28    #  admitted           admitted
+    2616 ok 28       #  reply              reply
+    2653 start 29    #  admitted           admitted
+    2717 ok 29       #  reply, now closed  reply, now closed
+    2777 start 30    #  admitted           admitted
+    2825 ok 13       #  late reply         late reply
+    2836 ok 7        #  late reply         late reply
+    2868 ok 30       #  reply              reply
+    3427 start 36    #  admitted           admitted
+    3476 start 37    #  admitted           admitted
+    3551 fail 36     #  reply              reply
+    3588 fail 37     #  reply              reply
+    3641 start 38    #  admitted           admitted
+    3694 ok 11       #  late reply         late reply
+    3725 fail 38     #  reply              reply, now open
+    3905 start 40    #  admitted           refused
+    3946 fail 40     #  reply, now open    -
+    # 4725           #  -                  now half-open
+    4752 start 49    #  refused            admitted
+    4856 fail 49     #  -                  reply, now open
+    # 4946           #  now half-open      -
+    5079 start 53    #  admitted           refused            full run: both refused
+    5089 fail 53     #  reply, now open    -
+    # 5856           #  -                  now half-open
+    5861 start 61    #  refused            admitted
+    6021 start 62    #  refused            admitted
+    # 6089           #  now half-open      -
+    6101 ok 62       #  -                  reply
+    6505 start 67    #  admitted           admitted
+    7499 start 76    #  admitted           refused            full run: both refused; replied before call 79
+    7866 ok 61       #  -                  reply, now closed
+    7897 start 79    #  refused            admitted
+
+    """
+  check_command("run --seed 2 --disagreement 17", printed)
+}
+
+test "the events that are kept of seed 30's disagreement 9 don't change" with scenarios {
+  printed = """
+    # Disagreement 9: call 80 at 7550 ms
+    # Old refused it while open, and new admitted it while half-open.
+    # reduced trace  #  old                     new
+    2926 start 28    #  admitted                admitted
+    2951 start 29    #  admitted                admitted
+    2988 ok 28       #  reply                   reply
+    3094 ok 29       #  reply                   reply
+    3213 start 32    #  admitted                admitted
+    3914 start 37    #  admitted                admitted
+    4055 fail 37     #  reply                   reply
+    4132 start 39    #  admitted                admitted
+    4181 fail 39     #  reply, now open         reply, now open
+    # 5181           #  now half-open           now half-open
+    5241 start 55    #  admitted                admitted
+    5282 ok 55       #  reply                   reply
+    5484 ok 32       #  late reply, now closed  late reply
+    6123 start 64    #  admitted                admitted
+    6141 fail 64     #  reply                   reply, now open
+    6321 start 65    #  admitted                refused          full run: both admitted
+    6346 fail 65     #  reply                   -
+    6491 start 66    #  admitted                refused          full run: only new admitted
+    6509 fail 66     #  reply                   -
+    6672 start 67    #  admitted                refused          full run: both refused
+    6789 fail 67     #  reply, now open         -
+    # 7141           #  -                       now half-open
+    7550 start 80    #  refused                 admitted
+
+    """
+  check_command("run --seed 30 --disagreement 9", printed)
+}
+
+test "the events that are kept of 1,000 calls' disagreement 156 don't change" with scenarios {
+  printed = """
+    # Disagreement 156: call 949 at 8148 ms
+    # Old refused it while open, and new admitted it while closed.
+    # Add 85924 ms for the full run's times.
+    # reduced trace  #  old                   new
+    0 start 863      #  admitted              admitted
+    59 ok 863        #  reply                 reply
+    674 start 871    #  admitted              admitted
+    1343 start 877   #  admitted              admitted
+    1355 fail 877    #  reply                 reply
+    1514 start 879   #  admitted              admitted
+    1586 fail 879    #  reply                 reply
+    1694 start 880   #  admitted              admitted
+    1755 fail 880    #  reply, now open       reply, now open
+    # 2755           #  now half-open         now half-open
+    2889 start 889   #  admitted              admitted
+    2902 start 890   #  admitted              admitted
+    2933 fail 871    #  late reply, now open  late reply
+    2966 ok 889      #  late reply            reply
+    3026 ok 890      #  late reply            reply, now closed
+    # 3933           #  now half-open         -
+    5300 start 918   #  admitted              admitted
+    7620 fail 918    #  reply, now open       reply
+    8148 start 949   #  refused               admitted
+
+    """
+  check_command("run --seed 1 --calls 1000 --disagreement 156 --from-zero", printed)
 }
