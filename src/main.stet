@@ -9,8 +9,8 @@ import ./reduce { Disagreement, Reducer }
 import ./report
 import ./rolling { Window }
 import ./settings { Positive, Settings }
-import ./shadow { Step, events_of, late_for_old }
-import ./trace { Event, InvalidLine, Trace }
+import ./shadow { Step, events_of, is_disputed, late_for_old }
+import ./trace { Event, InvalidLine, Trace, is_drawn_from }
 import ./traffic
 
 // Nothing but a reply touches the replacement's window, once it's made.
@@ -88,12 +88,12 @@ fn print_disagreements(settings: Settings, steps: [Step], from_zero: Bool) -> In
 
   // Its reduced trace has been replayed by then, and has no event but the full trace's.
   claim before print_disagreement(_, found, _) {
-    reduce.was_replayed(settings, found) and reduce.is_drawn_from(found.reduced, events_of(steps))
+    reduce.was_replayed(settings, found) and is_drawn_from(found.reduced, events_of(steps))
   }
 
   // Each reply that it shows as late for the old breaker was late for it in the full run.
   claim before print_disagreement(_, found, _) {
-    reduce.is_drawn_from(late_for_old(found.replay), late_for_old(steps))
+    is_drawn_from(late_for_old(found.replay), late_for_old(steps))
   }
 
   // It's moved just on request, and the moved trace goes through just the steps that it shows.
@@ -129,7 +129,7 @@ fn print_disagreements(settings: Settings, steps: [Step], from_zero: Bool) -> In
   printed
 }
 
-spec fn disputes(steps: [Step]) -> [Step] { steps.filter(step => reduce.is_disputed(step)) }
+spec fn disputes(steps: [Step]) -> [Step] { steps.filter(step => is_disputed(step)) }
 
 spec fn stops_at(full_run: FullRun, steps: [Step], step: Step) -> Bool {
   full_run.steps.size <= steps.size
@@ -149,7 +149,7 @@ proof fn next_step_fits(steps: [Step], index: Int) {
 
   spec so_far = events_of(steps[..index + 1])
   claim so_far == events_of(steps[..index]) + events_of([steps[index]])
-  claim trace.is_valid(so_far) and reduce.is_drawn_from(so_far, events_of(steps))
+  claim trace.is_valid(so_far) and is_drawn_from(so_far, events_of(steps))
 
   trace.prefix_is_valid(events_of(steps), so_far.size)
 }
@@ -184,11 +184,11 @@ fn print_alone(settings: Settings, steps: [Step], number: Positive, from_zero: B
 
   // It keeps the full report's rules for a reduced trace.
   claim before report.disagreement(_, found, _) {
-    reduce.was_replayed(settings, found) and reduce.is_drawn_from(found.reduced, events_of(steps))
+    reduce.was_replayed(settings, found) and is_drawn_from(found.reduced, events_of(steps))
   }
 
   claim before report.disagreement(_, found, _) {
-    reduce.is_drawn_from(late_for_old(found.replay), late_for_old(steps))
+    is_drawn_from(late_for_old(found.replay), late_for_old(steps))
   }
 
   claim before report.disagreement(_, found, _) {
@@ -217,7 +217,7 @@ fn print_alone(settings: Settings, steps: [Step], number: Positive, from_zero: B
 proof fn earlier_steps_fit(steps: [Step], index: Int) {
   require trace.is_valid(events_of(steps)), 0 <= index < steps.size
   claim trace.is_valid(events_of(steps[..index]))
-  claim reduce.is_drawn_from(late_for_old(steps[..index]), late_for_old(steps))
+  claim is_drawn_from(late_for_old(steps[..index]), late_for_old(steps))
 
   trace.prefix_is_valid(events_of(steps), events_of(steps[..index]).size)
 }

@@ -1,7 +1,6 @@
 // Leaving out events can change what the breakers do with the rest. This finds the rows of a
 // reduced trace that would tell a false story about the full run.
-import ./reduce { is_disputed }
-import ./shadow { Step }
+import ./shadow { Step, is_disputed }
 import ./trace { Event }
 
 // Which breakers admitted a call.

@@ -1,7 +1,6 @@
 // Works out where the breakers parted in a run, and how each of them served its callers.
-import ./reduce { is_disputed }
 import ./settings { Settings }
-import ./shadow { Seen, Step }
+import ./shadow { Seen, Step, is_disputed }
 import ./state { State }
 import ./trace { Action, Event }
 

@@ -1,8 +1,8 @@
 // Cuts a trace down to what it takes to show a disagreement.
 import ./deciding
 import ./settings { Millis, Settings }
-import ./shadow { Step, events_of, late_for_old }
-import ./trace { Event, Trace, can_precede, has_start, is_in_order, is_valid }
+import ./shadow { Step, events_of, is_disputed, late_for_old, late_replies_in }
+import ./trace { Event, Trace, can_precede, has_start, is_drawn_from, is_in_order, is_valid }
 
 // `reduced` ends with the start of the disputed call, which each breaker treats just as it did in
 // `step`, and each of its replies that's late for the old breaker was so in the full run. One or
@@ -80,11 +80,6 @@ spec fn is_moved_step(moved: Step, real: Step, amount: Int) -> Bool {
     and moved.replacement == real.replacement
 }
 
-// One breaker admitted a call, and the other refused it.
-pub spec fn is_disputed(step: Step) -> Bool {
-  (step.legacy.part, step.replacement.part) is (:admitted, :refused) | (:refused, :admitted)
-}
-
 // Follows the steps of a shadow run, and reduces the trace for each disagreement as it comes.
 pub type Reducer {
   pub readonly settings: Settings,
@@ -115,10 +110,6 @@ pub fn Reducer.after(settings: Settings, steps: [Step], from_zero: Bool = false)
     history: steps.filter_map(step => step.event),
     late: Set.of(late_replies_in(steps)),
   }
-}
-
-fn late_replies_in(steps: [Step]) -> List<Event> {
-  steps.filter(step => step.legacy.part == :late_reply).filter_map(step => step.event)
 }
 
 // Takes the run's next step, and returns its disagreement if it has one.
@@ -159,10 +150,6 @@ pub fn Reducer.follow(edit self, step: Step) -> Disagreement? {
   @history.push(event)
   @guess.push(event)
   found
-}
-
-pub spec fn is_drawn_from(part: [Event], whole: [Event]) -> Bool {
-  every event in part { whole.has(event) }
 }
 
 // The step that a reduced trace has to end in, and the start of its disputed call. Only the replies

@@ -22,7 +22,15 @@ pub data Step { at: Millis, event: Event?, legacy: Seen, replacement: Seen }
 
 // Returns whether one breaker admitted a call that the other refused.
 pub fn Step.is_disagreement(self) -> Bool {
+  claim if @answers_only_starts() { result == is_disputed(self) }
+
   (@legacy.part == :admitted) != (@replacement.part == :admitted)
+}
+
+// The spec of `Step.is_disagreement`, for claims to use. The two are written apart, and in
+// different ways, so that one slip can't change both.
+pub spec fn is_disputed(step: Step) -> Bool {
+  (step.legacy.part, step.replacement.part) is (:admitted, :refused) | (:refused, :admitted)
 }
 
 pub fn Step.later_by(self, ms: Int) -> Step {
@@ -32,7 +40,12 @@ pub fn Step.later_by(self, ms: Int) -> Step {
 // The events of a run, without the ends of its cool-downs.
 pub spec fn events_of(steps: [Step]) -> [Event] { steps.filter_map(step => step.event) }
 
-// The replies of a run that were late for the old breaker.
+// Returns the replies of a run that were late for the old breaker.
+pub fn late_replies_in(steps: [Step]) -> List<Event> {
+  steps.filter(step => step.legacy.part == :late_reply).filter_map(step => step.event)
+}
+
+// The spec of `late_replies_in`.
 pub spec fn late_for_old(steps: [Step]) -> [Event] {
   events_of(steps.filter(step => step.legacy.part == :late_reply))
 }

@@ -31,6 +31,10 @@ pub spec fn has_start(events: [Event], call: Int) -> Bool {
   any event in events { event.call == call and event.action == :start }
 }
 
+pub spec fn is_drawn_from(part: [Event], whole: [Event]) -> Bool {
+  every event in part { whole.has(event) }
+}
+
 pub table Problem | message: Text {
   bad_line        | "expected a time, an action and a call, as in `120 start 7`"
   bad_time        | "the time must be a whole number of ms, from 0 to {max_millis}"
