@@ -2,6 +2,7 @@
 import cli
 import io
 import system
+import ./block { Block }
 import ./breaker { Breaker }
 import ./notes { FullRun }
 import ./overview
@@ -82,39 +83,41 @@ fn print_disagreements(settings: Settings, steps: [Step], from_zero: Bool) -> In
     result == disputes(steps).size and print_disagreement.calls.size == result
   }
 
-  claim before print_disagreement(number, found, _) {
-    number == print_disagreement.calls.size + 1 and disputes(steps).get(number - 1) == found.step
+  claim before print_disagreement(number, block, _) {
+    number == print_disagreement.calls.size + 1
+      and disputes(steps).get(number - 1) == block.found.step
   }
 
   // Its reduced trace has been replayed by then, and has no event but the full trace's.
-  claim before print_disagreement(_, found, _) {
-    reduce.was_replayed(settings, found) and is_drawn_from(found.reduced, events_of(steps))
+  claim before print_disagreement(_, block, _) {
+    reduce.was_replayed(settings, block.found)
+      and is_drawn_from(block.found.reduced, events_of(steps))
   }
 
   // Each reply that it shows as late for the old breaker was late for it in the full run.
-  claim before print_disagreement(_, found, _) {
-    is_drawn_from(late_for_old(found.replay), late_for_old(steps))
+  claim before print_disagreement(_, block, _) {
+    is_drawn_from(late_for_old(block.found.replay), late_for_old(steps))
   }
 
   // It's moved just on request, and the moved trace goes through just the steps that it shows.
-  claim before print_disagreement(_, found, _) {
-    (found.moved_by is not none) == from_zero and reduce.was_replayed_earlier(settings, found)
-  }
+  claim before print_disagreement(_, block, _) { block.is_moved_as_asked(settings, from_zero) }
 
   // Its notes are worked out from the full run, up to the start of its disputed call.
-  claim before report.disagreement(_, found, full_run) { stops_at(full_run, steps, found.step) }
+  claim before report.disagreement(_, block, full_run) {
+    stops_at(full_run, steps, block.found.step)
+  }
 
   // Reducing can take minutes, so whatever has been found is printed before it goes on.
   claim before reduce.reduce(_, _, _) {
     every Disagreement.confirm returned found { was_printed(found) }
   }
 
-  var reducer = Reducer.new(settings, from_zero), full_run = FullRun.new(), printed = 0
+  var reducer = Reducer.new(settings), full_run = FullRun.new(), printed = 0
   for index, step in steps {
     // What's been printed is all that was disputed so far.
     invariant printed == print_disagreement.calls.size and printed == disputes(steps[..index]).size
     invariant reducer.settings == settings and reducer.history == events_of(steps[..index])
-    invariant reducer.from_zero == from_zero and full_run.steps == steps[..index]
+    invariant full_run.steps == steps[..index]
     invariant every reply in reducer.late { late_for_old(steps).has(reply) }
     invariant every Disagreement.confirm returned found { was_printed(found) }
 
@@ -123,7 +126,7 @@ fn print_disagreements(settings: Settings, steps: [Step], from_zero: Bool) -> In
     found = reducer.follow(step) else continue
     prove disputes(steps) == disputes(steps[..index]) + [step] + disputes(steps[index + 1..])
     printed += 1
-    print_disagreement(printed, found, full_run)
+    print_disagreement(printed, Block.new(settings, found, from_zero), full_run)
   }
 
   printed
@@ -139,7 +142,7 @@ spec fn stops_at(full_run: FullRun, steps: [Step], step: Step) -> Bool {
 
 spec fn was_printed(found: Disagreement) -> Bool {
   any report.disagreement(_, worded, _) returned text {
-    worded == found and io.write_stdout("\n{text}") returned _
+    worded.found == found and io.write_stdout("\n{text}") returned _
   }
 }
 
@@ -154,10 +157,10 @@ proof fn next_step_fits(steps: [Step], index: Int) {
   trace.prefix_is_valid(events_of(steps), so_far.size)
 }
 
-fn print_disagreement(number: Int, found: Disagreement, full_run: FullRun) {
-  claim if succeeds { was_printed(found) }
+fn print_disagreement(number: Int, block: Block, full_run: FullRun) {
+  claim if succeeds { was_printed(block.found) }
 
-  io.write_stdout("\n{report.disagreement(number, found, full_run)}")
+  io.write_stdout("\n{report.disagreement(number, block, full_run)}")
 }
 
 // Returns the exit code.
@@ -178,24 +181,25 @@ fn print_alone(settings: Settings, steps: [Step], number: Positive, from_zero: B
   proved require trace.is_valid(events_of(steps))
   proved require every step in steps { step.answers_only_starts() }
 
-  claim before report.disagreement(shown, found, _) {
-    shown == number and disputes(steps).get(number - 1) == found.step
+  claim before report.disagreement(shown, block, _) {
+    shown == number and disputes(steps).get(number - 1) == block.found.step
   }
 
   // It keeps the full report's rules for a reduced trace.
-  claim before report.disagreement(_, found, _) {
-    reduce.was_replayed(settings, found) and is_drawn_from(found.reduced, events_of(steps))
+  claim before report.disagreement(_, block, _) {
+    reduce.was_replayed(settings, block.found)
+      and is_drawn_from(block.found.reduced, events_of(steps))
   }
 
-  claim before report.disagreement(_, found, _) {
-    is_drawn_from(late_for_old(found.replay), late_for_old(steps))
+  claim before report.disagreement(_, block, _) {
+    is_drawn_from(late_for_old(block.found.replay), late_for_old(steps))
   }
 
-  claim before report.disagreement(_, found, _) {
-    (found.moved_by is not none) == from_zero and reduce.was_replayed_earlier(settings, found)
-  }
+  claim before report.disagreement(_, block, _) { block.is_moved_as_asked(settings, from_zero) }
 
-  claim before report.disagreement(_, found, full_run) { stops_at(full_run, steps, found.step) }
+  claim before report.disagreement(_, block, full_run) {
+    stops_at(full_run, steps, block.found.step)
+  }
 
   claim if succeeds {
     any report.disagreement returned text { io.write_stdout(text) returned _ }
@@ -207,10 +211,11 @@ fn print_alone(settings: Settings, steps: [Step], number: Positive, from_zero: B
   index = find_disagreement(steps, number)
   proof next_step_fits(steps, index)
   proof earlier_steps_fit(steps, index)
-  var reducer = Reducer.after(settings, steps[..index], from_zero)
+  var reducer = Reducer.after(settings, steps[..index])
   prove every reply in reducer.late { late_for_old(steps).has(reply) }
   found = reducer.follow(steps[index]) else panic("a disputed step has a disagreement")
-  io.write_stdout(report.disagreement(number, found, FullRun.new(steps[..index + 1])))
+  block = Block.new(settings, found, from_zero)
+  io.write_stdout(report.disagreement(number, block, FullRun.new(steps[..index + 1])))
 }
 
 // The steps before any other make a valid trace, and their late replies are the whole run's too.

@@ -1,6 +1,6 @@
 // Cuts a trace down to what it takes to show a disagreement.
 import ./deciding
-import ./settings { Millis, Settings }
+import ./settings { Settings }
 import ./shadow { Step, events_of, is_disputed, late_for_old, late_replies_in }
 import ./trace { Event, Trace, can_precede, has_start, is_drawn_from, is_in_order, is_valid }
 
@@ -11,31 +11,22 @@ pub type Disagreement {
   pub readonly step: Step,
   pub readonly reduced: Trace,
   pub readonly replay: List<Step>,  // what the breakers do with the reduced trace
-
-  // How much earlier to print it, if that was asked for. The times above are the full run's.
-  pub readonly moved_by: Millis?,
 }
   claim is_valid(@reduced) and @step.event is not none
   claim events_of(@replay) == @reduced and @replay.last() == @step
-  claim if @moved_by is some(amount) {
-    every event in @reduced { amount <= event.at }
-  }
 
 // Replays the reduced trace, since the search for it takes on trust that the Go code always gives
 // the same answers.
-fn Disagreement.confirm(goal: Goal, take reduced: Trace, from_zero: Bool) -> Disagreement {
+fn Disagreement.confirm(goal: Goal, take reduced: Trace) -> Disagreement {
   proved require is_valid(reduced) and goal.step.event is not none
   claim result.step == goal.step and result.reduced == old reduced
   claim was_replayed(goal.settings, result)
   claim every reply in late_for_old(result.replay) { goal.late.has(reply) }
-  claim (result.moved_by is not none) == from_zero
-  claim was_replayed_earlier(goal.settings, result)
 
   replay = shadow.run(goal.settings, reduced)
   if replay.last() != goal.step { panic("a reduced trace doesn't show its disagreement") }
   if not goal.falsely_late(replay).is_empty() { panic("a reduced trace makes up a late reply") }
-  moved_by: Millis? = if from_zero { amount_to_move(goal.settings, reduced, replay) } else { none }
-  Disagreement { step: goal.step, reduced, replay, moved_by }
+  Disagreement { step: goal.step, reduced, replay }
 }
 
 pub spec fn was_replayed(settings: Settings, found: Disagreement) -> Bool {
@@ -44,46 +35,9 @@ pub spec fn was_replayed(settings: Settings, found: Disagreement) -> Bool {
   }
 }
 
-// If it's to be moved, the moved trace starts within the first bucket, and has been replayed too.
-pub spec fn was_replayed_earlier(settings: Settings, found: Disagreement) -> Bool {
-  if found.moved_by is some(amount) {
-    found.reduced.first() is some(first)
-      and 0 <= first.at - amount < settings.bucket_ms
-      and held_earlier(settings, found.reduced, found.replay, amount)
-  } else {
-    true
-  }
-}
-
-// A replay of the trace, that much earlier, went through just the steps that are shown.
-spec fn held_earlier(settings: Settings, reduced: [Event], shown: [Step], amount: Int) -> Bool {
-  any shadow.run(used, events) returned steps {
-    used == settings
-      and is_moved_trace(events, reduced, amount)
-      and steps.size == shown.size
-      and every i in 0..shown.size { is_moved_step(steps[i], shown[i], amount) }
-  }
-}
-
-spec fn is_moved(moved: Event, real: Event, amount: Int) -> Bool {
-  moved.at + amount == real.at and moved.action == real.action and moved.call == real.call
-}
-
-spec fn is_moved_trace(moved: [Event], real: [Event], amount: Int) -> Bool {
-  moved.size == real.size and every i in 0..real.size { is_moved(moved[i], real[i], amount) }
-}
-
-spec fn is_moved_step(moved: Step, real: Step, amount: Int) -> Bool {
-  moved.at + amount == real.at
-    and moved.event?.call == real.event?.call
-    and moved.legacy == real.legacy
-    and moved.replacement == real.replacement
-}
-
 // Follows the steps of a shadow run, and reduces the trace for each disagreement as it comes.
 pub type Reducer {
   pub readonly settings: Settings,
-  pub readonly from_zero: Bool,  // whether to move each disagreement toward 0 ms
   pub readonly history: Trace = [],
   pub readonly late: Set<Event> = Set(),  // the replies in it that were late for the old breaker
 
@@ -93,20 +47,16 @@ pub type Reducer {
 }
   claim is_valid(@history) and is_in_order(@guess) and is_drawn_from(@guess, @history)
 
-pub fn Reducer.new(settings: Settings, from_zero: Bool = false) -> Reducer {
-  Reducer { settings, from_zero }
-}
+pub fn Reducer.new(settings: Settings) -> Reducer { Reducer { settings } }
 
 // Joins a run after these first steps of it, and reduces none of their disagreements.
-pub fn Reducer.after(settings: Settings, steps: [Step], from_zero: Bool = false) -> Reducer {
+pub fn Reducer.after(settings: Settings, steps: [Step]) -> Reducer {
   proved require is_valid(events_of(steps))
   claim result.settings == settings and result.history == events_of(steps)
-  claim result.from_zero == from_zero
   claim every reply: Event { result.late.has(reply) == late_for_old(steps).has(reply) }
 
   Reducer {
     settings,
-    from_zero,
     history: steps.filter_map(step => step.event),
     late: Set.of(late_replies_in(steps)),
   }
@@ -128,12 +78,6 @@ pub fn Reducer.follow(edit self, step: Step) -> Disagreement? {
     every reply in late_for_old(found.replay) { @late.has(reply) }
   }
 
-  // It's moved just on request, and then replays by the same steps.
-  claim @from_zero == old @from_zero
-  claim if result is some(found) {
-    (found.moved_by is not none) == @from_zero and was_replayed_earlier(@settings, found)
-  }
-
   claim every reply: Event {
     @late.has(reply) == ((old @late).has(reply) or late_for_old([step]).has(reply))
   }
@@ -143,7 +87,7 @@ pub fn Reducer.follow(edit self, step: Step) -> Disagreement? {
   if step.is_disagreement() {
     goal = Goal { settings: @settings, step, start: event, late: @late }
     @guess = reduce(@history, @guess, goal)
-    found = Disagreement.confirm(goal, @guess + [event], @from_zero)
+    found = Disagreement.confirm(goal, @guess + [event])
   }
 
   if step.legacy.part == :late_reply { @late.add(event) }
@@ -241,33 +185,6 @@ fn has_one_closed(step: Step) -> Bool {
 
 fn of_calls(events: [Event], calls: Set<Int>) -> List<Event> {
   events.filter(event => calls.has(event.call))
-}
-
-// Returns how much earlier a reduced trace can be, and still go through the steps of its `replay`.
-// That's back to 0 ms if possible. But the window's buckets are counted from 0 ms, so it can change
-// which results are counted together. Moving by whole buckets changes nothing.
-fn amount_to_move(settings: Settings, reduced: [Event], replay: [Step]) -> Millis {
-  proved require is_valid(reduced) and not reduced.is_empty()
-
-  // It's at 0 ms, unless that was tried and failed, and it's never past the first bucket.
-  claim result == reduced[0].at or holds_when_moved(_, _, _, reduced[0].at) returned false
-  claim 0 <= reduced[0].at - result < settings.bucket_ms
-  claim held_earlier(settings, reduced, replay, result)
-
-  first = reduced[0].at
-  if holds_when_moved(settings, reduced, replay, first) { return first }
-
-  whole_buckets = first - first % settings.bucket_ms
-  if holds_when_moved(settings, reduced, replay, whole_buckets) { return whole_buckets }
-  panic("a reduced trace that's moved by whole buckets replays differently")
-}
-
-fn holds_when_moved(settings: Settings, reduced: [Event], replay: [Step], amount: Millis) -> Bool {
-  proved require is_valid(reduced) and every event in reduced { amount <= event.at }
-  claim if result { held_earlier(settings, reduced, replay, amount) }
-
-  earlier = shadow.run(settings, reduced.map(event => event.later_by(-amount)))
-  earlier.map(step => step.later_by(amount)) == replay
 }
 
 // Shrinks the guess or the latest part of the history, if one of them meets the goal. Starting

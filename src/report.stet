@@ -1,8 +1,8 @@
 // Words what the breakers did.
 import unicode
+import ./block { Block }
 import ./notes { FullRun, Notes }
 import ./overview { Outcomes, Split, Totals }
-import ./reduce { Disagreement }
 import ./shadow { Seen, Step }
 import ./state { State }
 
@@ -43,10 +43,11 @@ table lateness(for_old: Bool, for_new: Bool) -> Str {
 
 // Shows the reduced trace, with what each breaker does at every step. All but the events is in
 // comments, so the whole text can be replayed. `full_run` ends with the disagreement's step.
-pub fn disagreement(number: Int, found: Disagreement, full_run: FullRun) -> Text {
+pub fn disagreement(number: Int, block: Block, full_run: FullRun) -> Text {
+  Block { found, moved_by } = block
   step = found.step
   disputed = step.event else panic("a disagreement is about a call's start")
-  amount = found.moved_by else 0
+  amount = moved_by else 0
   var rows: List<List<Text>> = [["# reduced trace", "#", "old", "new"]]
   var before = (State.closed, State.closed)
   for index, shown in found.replay.map(unmoved => unmoved.later_by(-amount)) {
@@ -63,7 +64,7 @@ pub fn disagreement(number: Int, found: Disagreement, full_run: FullRun) -> Text
     before = (shown.legacy.state, shown.replacement.state)
   }
 
-  move = if found.moved_by is none { "" } else { "# Add {amount} ms for the full run's times.\n" }
+  move = if moved_by is none { "" } else { "# Add {amount} ms for the full run's times.\n" }
   """
     # Disagreement {number}: call {disputed.call} at {step.at - amount} ms
     # Old {verdict(step.legacy)}, and new {verdict(step.replacement)}.

@@ -1,4 +1,4 @@
-import ./samples { busy_trace, disagreements, small_settings }
+import ./samples { blocks, busy_trace, small_settings }
 import ./settings { Settings }
 import ./shadow
 import ./trace
@@ -45,9 +45,9 @@ test "an overview groups the digits of counts and durations, but not of times or
     == "admitted 1,000 failed, refused 2,000 ok, open 3,000 ms, half-open 4,000 ms"
 }
 
-fn block_of(found: Disagreement, steps: [Step]) -> Text {
-  index = steps.find(found.step) else panic("a disagreement is a step of its run")
-  disagreement(7, found, FullRun.new(steps[..index + 1]))
+fn text_of(block: Block, steps: [Step]) -> Text {
+  index = steps.find(block.found.step) else panic("a disagreement is a step of its run")
+  disagreement(7, block, FullRun.new(steps[..index + 1]))
 }
 
 test "a printed disagreement reads back as its reduced trace, and says who admitted the call" {
@@ -55,13 +55,13 @@ test "a printed disagreement reads back as its reduced trace, and says who admit
   for seed in 0..40 {
     settings = small_settings(u32(seed))
     steps = shadow.run(settings, busy_trace(u32(seed), 50))
-    for found in disagreements(settings, steps) {
-      printed = block_of(found, steps)
+    for block in blocks(settings, steps) {
+      printed = text_of(block, steps)
       events = trace.parse(printed)
-      expect events == found.reduced
+      expect events == block.found.reduced
 
       disputed = try events.last()
-      Step { legacy, replacement, .. } = found.step
+      Step { legacy, replacement, .. } = block.found.step
       (old_verb, new_verb) = if legacy.part == :admitted {
         by_old += 1
         ("admitted", "refused")
@@ -91,20 +91,20 @@ test "a moved block's amount gives back the full run's times, and its columns ar
   for seed in 40..60 {
     settings = small_settings(u32(seed))
     steps = shadow.run(settings, busy_trace(u32(seed), 50))
-    plain = disagreements(settings, steps)
-    for index, found in disagreements(settings, steps, from_zero: true) {
-      printed = block_of(found, steps)
+    plain = blocks(settings, steps)
+    for index, block in blocks(settings, steps, from_zero: true) {
+      printed = text_of(block, steps)
       lines = printed.lines()
       amount = try (try lines[2].words().get(2)).to_int()
       expect lines[2] == "# Add {amount} ms for the full run's times."
 
       events = trace.parse(printed)
       expect events.map(event => trace.Event { ..event, at: event.at + amount })
-        == plain[index].reduced
+        == plain[index].found.reduced
 
       disputed = try events.last()
       expect lines[0] == "# Disagreement 7: call {disputed.call} at {disputed.at} ms"
-      expect columns(lines[3..]) == columns(block_of(plain[index], steps).lines()[2..])
+      expect columns(lines[3..]) == columns(text_of(plain[index], steps).lines()[2..])
       if amount > 0 { moved += 1 }
     }
   }

@@ -1,5 +1,6 @@
 // Small settings and busy traces, for tests in which the breakers should change state often.
 import random
+import ./block { Block }
 import ./reduce { Disagreement, Reducer }
 import ./settings { Settings }
 import ./shadow { Step }
@@ -35,11 +36,11 @@ pub fn busy_trace(seed: u32, size: Size) -> Trace {
   events
 }
 
-pub fn disagreements(
-  settings: Settings,
-  steps: [Step],
-  from_zero: Bool = false,
-) -> List<Disagreement> {
-  var reducer = Reducer.new(settings, from_zero)
+pub fn disagreements(settings: Settings, steps: [Step]) -> List<Disagreement> {
+  var reducer = Reducer.new(settings)
   steps.filter_map(step => reducer.follow(step))
+}
+
+pub fn blocks(settings: Settings, steps: [Step], from_zero: Bool = false) -> List<Block> {
+  disagreements(settings, steps).map(found => Block.new(settings, found, from_zero))
 }
