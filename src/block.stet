@@ -25,7 +25,7 @@ pub spec fn Block.is_moved_as_asked(self, settings: Settings, from_zero: Bool) -
     from_zero
       and @found.reduced.first() is some(first)
       and 0 <= first.at - amount < settings.bucket_ms
-      and moving.held_earlier(settings, @found.reduced, @found.replay, amount)
+      and moving.was_confirmed(settings, @found.reduced, @found.replay, amount)
   } else {
     not from_zero
   }

@@ -10,28 +10,34 @@ pub fn amount_to_move(settings: Settings, reduced: [Event], replay: [Step]) -> M
   proved require is_valid(reduced) and not reduced.is_empty()
 
   // It's at 0 ms, unless that was tried and failed, and it's never past the first bucket.
-  claim result == reduced[0].at or holds_when_moved(_, _, _, reduced[0].at) returned false
+  claim result == reduced[0].at or keeps_steps(_, _, _, reduced[0].at) returned false
   claim 0 <= reduced[0].at - result < settings.bucket_ms
-  claim held_earlier(settings, reduced, replay, result)
+  claim was_confirmed(settings, reduced, replay, result)
 
   first = reduced[0].at
-  if holds_when_moved(settings, reduced, replay, first) { return first }
+  if keeps_steps(settings, reduced, replay, first) { return first }
 
   whole_buckets = first - first % settings.bucket_ms
-  if holds_when_moved(settings, reduced, replay, whole_buckets) { return whole_buckets }
+  if keeps_steps(settings, reduced, replay, whole_buckets) { return whole_buckets }
   panic("a reduced trace that's moved by whole buckets replays differently")
 }
 
-fn holds_when_moved(settings: Settings, reduced: [Event], replay: [Step], amount: Millis) -> Bool {
+// Replays the trace that much earlier, and returns whether it goes through the same steps.
+fn keeps_steps(settings: Settings, reduced: [Event], replay: [Step], amount: Millis) -> Bool {
   proved require is_valid(reduced) and every event in reduced { amount <= event.at }
-  claim if result { held_earlier(settings, reduced, replay, amount) }
+  claim if result { was_confirmed(settings, reduced, replay, amount) }
 
   earlier = shadow.run(settings, reduced.map(event => event.later_by(-amount)))
   earlier.map(step => step.later_by(amount)) == replay
 }
 
-// A replay of the trace, that much earlier, went through just the steps that are shown.
-pub spec fn held_earlier(settings: Settings, reduced: [Event], shown: [Step], amount: Int) -> Bool {
+// The spec of `keeps_steps`: such a replay has been made, and went through just the steps shown.
+pub spec fn was_confirmed(
+  settings: Settings,
+  reduced: [Event],
+  shown: [Step],
+  amount: Int,
+) -> Bool {
   any shadow.run(used, events) returned steps {
     used == settings
       and is_moved_trace(events, reduced, amount)

@@ -1,37 +1,26 @@
 import ./block { Block }
-import ./reduce { Disagreement, late_replies }
-import ./samples { blocks, busy_trace, small_settings }
+import ./reduce { Disagreement }
+import ./samples { blocks, busy_trace, late_replies, small_settings }
 
-// Replays a reduced trace that much earlier, and compares it with the full run by call numbers.
-fn holds_earlier(settings: Settings, late: Set<Event>, found: Disagreement, amount: Int) -> Bool {
-  moved = found.reduced.map(event => Event { ..event, at: event.at - amount })
-  replayed = shadow.run(settings, moved)
-  last = replayed.last() else return false
-  (last.legacy, last.replacement) == (found.step.legacy, found.step.replacement)
-    and late_replies(replayed).all(reply => late.any(real => real.call == reply.call))
-}
-
-// Returns whether a replay that much earlier gives just the columns that its block shows.
-fn reads_alike_earlier(settings: Settings, found: Disagreement, amount: Int) -> Bool {
+// A plain model of `keeps_steps`, which compares just the times and the columns that a block shows.
+fn model_keeps_steps(settings: Settings, found: Disagreement, amount: Int) -> Bool {
   moved = found.reduced.map(event => Event { ..event, at: event.at - amount })
   shadow.run(settings, moved).map(step => (step.at + amount, step.legacy, step.replacement))
     == found.replay.map(step => (Int(step.at), step.legacy, step.replacement))
 }
 
-test "a reduced trace moves to 0 ms if it reads alike there, and otherwise by whole buckets" {
+test "a reduced trace moves to 0 ms if it keeps its steps there, and otherwise by whole buckets" {
   set_time_limit(120s)
   var to_zero = 0, by_buckets = 0
   for seed in 90..130 {
     settings = small_settings(u32(seed))
     steps = shadow.run(settings, busy_trace(u32(seed), 100))
-    late = late_replies(steps)
     for block in blocks(settings, steps, from_zero: true) {
       found = block.found
       amount = try block.moved_by
       first = found.reduced[0].at
-      expect holds_earlier(settings, late, found, amount)
-      expect reads_alike_earlier(settings, found, amount)
-      if reads_alike_earlier(settings, found, first) {
+      expect model_keeps_steps(settings, found, amount)
+      if model_keeps_steps(settings, found, first) {
         expect amount == first
         to_zero += 1
       } else {
@@ -43,6 +32,9 @@ test "a reduced trace moves to 0 ms if it reads alike there, and otherwise by wh
 
   expect to_zero >= 100 and by_buckets >= 5
 }
+
+// The calls whose replies are late for the old breaker. Moving a trace doesn't renumber its calls.
+fn late_calls(steps: [Step]) -> Set<Int> { Set.of(late_replies(steps).map(reply => reply.call)) }
 
 test "a reduced trace doesn't move to 0 ms if that would make up a late reply" {
   settings = Settings { min_results: 2, bucket_ms: 3, buckets: 1, cool_down_ms: 1, max_trials: 3 }
@@ -68,10 +60,10 @@ test "a reduced trace doesn't move to 0 ms if that would make up a late reply" {
   // The disagreement itself would survive.
   at_zero = shadow.run(settings, events.map(event => event.later_by(-4)))
   expect at_zero.last() == found.step.later_by(-4)
-  expect not holds_earlier(settings, late_replies(steps), found, 4)
+  expect not late_calls(steps).has_all(late_calls(at_zero))
 }
 
-test "a reduced trace doesn't move to 0 ms if it would keep both rules by other steps" {
+test "a reduced trace doesn't move to 0 ms if it would reach its disagreement by other steps" {
   settings = Settings {
     min_results: 2,
     failure_percent: 34,
@@ -101,8 +93,12 @@ test "a reduced trace doesn't move to 0 ms if it would keep both rules by other 
   steps = shadow.run(settings, events)
   Block { found, moved_by } = try blocks(settings, steps, from_zero: true).last()
   expect found.reduced == events and moved_by == 2
-  expect holds_earlier(settings, late_replies(steps), found, 3)
-  expect not reads_alike_earlier(settings, found, 3)
+
+  // The disagreement would survive, and no late reply would be made up.
+  at_zero = shadow.run(settings, events.map(event => event.later_by(-3)))
+  expect at_zero.last() == found.step.later_by(-3)
+  expect late_calls(steps).has_all(late_calls(at_zero))
+  expect not model_keeps_steps(settings, found, 3)
 }
 
 test "a block whose new breaker would open a reply sooner from 0 ms moves by whole buckets" {

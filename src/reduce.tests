@@ -2,7 +2,7 @@ import random
 import server/scenarios
 import ./main { check_command }
 import ./old_breaker { Legacy }
-import ./samples { busy_trace, disagreements, small_settings }
+import ./samples { busy_trace, disagreements, late_replies, small_settings }
 import ./traffic
 
 test "bystanders, and replies that don't matter, are dropped" {
@@ -32,10 +32,6 @@ fn is_subsequence(part: [Event], whole: [Event]) -> Bool {
   }
 
   matched == part.size
-}
-
-pub fn late_replies(steps: [Step]) -> Set<Event> {
-  Set.of(steps.filter(step => step.legacy.part == :late_reply).filter_map(step => step.event))
 }
 
 // `late` has the replies that were late for the old breaker in the run of all the events.
@@ -165,7 +161,11 @@ test "a long outage is reduced to a short trace, for the cost of ten replays" {
       var reducer = Reducer.after(Settings {}, steps[..index])
       asked = Legacy.start.calls.size
       found = try reducer.follow(step)
-      expect Legacy.start.calls.size - asked <= 5 * events.size
+
+      // The cost is counted in the calls that the old breaker is asked about. One replay asks about
+      // each of the trace's calls once.
+      one_replay = events.count(event => event.action == :start)
+      expect Legacy.start.calls.size - asked <= 10 * one_replay
       expect found.reduced.size <= 40
       check_reduction(Settings {}, events, late_replies(steps), found)
       total += 1

@@ -44,3 +44,8 @@ pub fn disagreements(settings: Settings, steps: [Step]) -> List<Disagreement> {
 pub fn blocks(settings: Settings, steps: [Step], from_zero: Bool = false) -> List<Block> {
   disagreements(settings, steps).map(found => Block.new(settings, found, from_zero))
 }
+
+// The replies that were late for the old breaker, found without the code's `late_replies_in`.
+pub fn late_replies(steps: [Step]) -> Set<Event> {
+  Set.of(steps.filter(step => step.legacy.part == :late_reply).filter_map(step => step.event))
+}

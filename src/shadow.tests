@@ -1,24 +1,23 @@
 import ./samples { busy_trace, small_settings }
 import ./traffic
 
-const slow_success = """
-  0 start 1
-  0 start 2
-  10 fail 2
-  20 start 3
-  30 ok 3
-  1500 ok 1
-  1500 start 4
-  1500 start 5
-  """
-
 fn both(step: Step) -> Text {
   [step.legacy, step.replacement].map(seen => "{seen.part} {seen.state.label}").join(", ")
 }
 
 test "a slow success closes the old breaker alone" {
+  events = trace.parse("""
+    0 start 1
+    0 start 2
+    10 fail 2
+    20 start 3
+    30 ok 3
+    1500 ok 1
+    1500 start 4
+    1500 start 5
+    """)
   settings = Settings { min_results: 1, max_trials: 1, trials_to_close: 1 }
-  steps = run(settings, trace.parse(slow_success))
+  steps = run(settings, events)
   expect steps.map(step => "{step.at}: {both(step)}") == [
     "0: admitted closed, admitted closed",
     "0: admitted closed, admitted closed",
@@ -138,7 +137,7 @@ test "both breakers match the model at every failure percentage" {
   check_against_models(settings, busy_trace(u32(percent), 150))
 }
 
-// The rules in NOTES.md, by how each can be broken.
+// The rules in NOTES.md about the breakers themselves, by how each can be broken.
 type Breach =
   | opened_on_too_few
   | too_many_trials
