@@ -1,6 +1,6 @@
 // A block is what's printed for one disagreement.
+import ./disagreement { Disagreement }
 import ./moving
-import ./reduce { Disagreement }
 import ./settings { Millis, Settings }
 
 pub type Block {

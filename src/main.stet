@@ -4,11 +4,13 @@ import io
 import system
 import ./block { Block }
 import ./breaker { Breaker }
+import ./disagreement { Disagreement, was_replayed }
 import ./notes { FullRun }
 import ./overview
-import ./reduce { Disagreement, Reducer }
+import ./reduce { Reducer }
 import ./report
 import ./rolling { Window }
+import ./search
 import ./settings { Positive, Settings }
 import ./shadow { Step, events_of, is_disputed, late_for_old }
 import ./trace { Event, InvalidLine, Trace, is_drawn_from }
@@ -90,8 +92,7 @@ fn print_disagreements(settings: Settings, steps: [Step], from_zero: Bool) -> In
 
   // Its reduced trace has been replayed by then, and has no event but the full trace's.
   claim before print_disagreement(_, block, _) {
-    reduce.was_replayed(settings, block.found)
-      and is_drawn_from(block.found.reduced, events_of(steps))
+    was_replayed(settings, block.found) and is_drawn_from(block.found.reduced, events_of(steps))
   }
 
   // Each reply that it shows as late for the old breaker was late for it in the full run.
@@ -108,7 +109,7 @@ fn print_disagreements(settings: Settings, steps: [Step], from_zero: Bool) -> In
   }
 
   // Reducing can take minutes, so whatever has been found is printed before it goes on.
-  claim before reduce.reduce(_, _, _) {
+  claim before search.reduce(_, _, _) {
     every Disagreement.confirm returned found { was_printed(found) }
   }
 
@@ -170,7 +171,7 @@ fn print_overview(settings: Settings, steps: [Step]) -> u8 {
     result == if disputes(steps).is_empty() { 0 } else { 1 }
   }
 
-  claim reduce.reduce never called
+  claim search.reduce never called
 
   io.write_stdout(report.overview_of(steps, overview.splits(settings, steps)))
   if steps.any(step => step.is_disagreement()) { 1 } else { 0 }
@@ -187,8 +188,7 @@ fn print_alone(settings: Settings, steps: [Step], number: Positive, from_zero: B
 
   // It keeps the full report's rules for a reduced trace.
   claim before report.disagreement(_, block, _) {
-    reduce.was_replayed(settings, block.found)
-      and is_drawn_from(block.found.reduced, events_of(steps))
+    was_replayed(settings, block.found) and is_drawn_from(block.found.reduced, events_of(steps))
   }
 
   claim before report.disagreement(_, block, _) {
@@ -206,7 +206,7 @@ fn print_alone(settings: Settings, steps: [Step], number: Positive, from_zero: B
   }
 
   // No other is reduced.
-  claim reduce.reduce.calls.size <= 1
+  claim search.reduce.calls.size <= 1
 
   index = find_disagreement(steps, number)
   proof next_step_fits(steps, index)

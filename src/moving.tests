@@ -1,5 +1,5 @@
 import ./block { Block }
-import ./reduce { Disagreement }
+import ./disagreement { Disagreement }
 import ./samples { blocks, busy_trace, late_replies, small_settings }
 
 // A plain model of `keeps_steps`, which compares just the times and the columns that a block shows.

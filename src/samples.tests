@@ -1,7 +1,8 @@
 // Small settings and busy traces, for tests in which the breakers should change state often.
 import random
 import ./block { Block }
-import ./reduce { Disagreement, Reducer }
+import ./disagreement { Disagreement }
+import ./reduce { Reducer }
 import ./settings { Settings }
 import ./shadow { Step }
 import ./trace { Action, Event, Trace }
