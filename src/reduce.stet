@@ -54,7 +54,7 @@ pub fn Reducer.follow(edit self, step: Step) -> Disagreement? {
   event = try step.event
   var found: Disagreement? = none
   if step.is_disagreement() {
-    goal = Goal { settings: @settings, step, start: event, late: @late }
+    goal = Goal { settings: @settings, step, late: @late }
     @guess = search.reduce(@history, @guess, goal)
     found = Disagreement.confirm(goal, @guess + [event])
   }

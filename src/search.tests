@@ -32,9 +32,9 @@ test "an attempt goes on without a falsely late call, unless the disagreement ne
   step = try shadow.run(settings, events + [start]).last()
   decider = Set.of([Event { at: 1500, action: :ok, call: 1 }])
   bystander = Set.of([Event { at: 2, action: :ok, call: 3 }])
-  expect Goal { settings, step, start, late: decider }.attempt(events)
+  expect Goal { settings, step, late: decider }.attempt(events)
     == events.filter(event => event.call != 3)
-  expect Goal { settings, step, start, late: bystander }.attempt(events) is none
+  expect Goal { settings, step, late: bystander }.attempt(events) is none
 }
 
 // Ten calls a second. They're slow for a second, then fail at once for a while, and then succeed.
