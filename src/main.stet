@@ -2,12 +2,11 @@
 import cli
 import io
 import system
-import ./block { Block }
+import ./block { Block, Follower }
 import ./breaker { Breaker }
-import ./disagreement { Disagreement, was_replayed }
+import ./disagreement { Disagreement }
 import ./notes { FullRun }
 import ./overview
-import ./reduce { Reducer }
 import ./report
 import ./rolling { Window }
 import ./search
@@ -90,22 +89,8 @@ fn print_disagreements(settings: Settings, steps: [Step], from_zero: Bool) -> In
       and disputes(steps).get(number - 1) == block.found.step
   }
 
-  // Its reduced trace has been replayed by then, and has no event but the full trace's.
-  claim before print_disagreement(_, block, _) {
-    was_replayed(settings, block.found) and is_drawn_from(block.found.reduced, events_of(steps))
-  }
-
-  // Each reply that it shows as late for the old breaker was late for it in the full run.
-  claim before print_disagreement(_, block, _) {
-    is_drawn_from(late_for_old(block.found.replay), late_for_old(steps))
-  }
-
-  // It's moved just on request, and the moved trace goes through just the steps that it shows.
-  claim before print_disagreement(_, block, _) { block.is_moved_as_asked(settings, from_zero) }
-
-  // Its notes are worked out from the full run, up to the start of its disputed call.
   claim before report.disagreement(_, block, full_run) {
-    stops_at(full_run, steps, block.found.step)
+    block.keeps_rules(settings, steps, from_zero) and block.can_be_noted_by(full_run, steps)
   }
 
   // Reducing can take minutes, so whatever has been found is printed before it goes on.
@@ -113,21 +98,19 @@ fn print_disagreements(settings: Settings, steps: [Step], from_zero: Bool) -> In
     every Disagreement.confirm returned found { was_printed(found) }
   }
 
-  var reducer = Reducer.new(settings), full_run = FullRun.new(), printed = 0
+  var follower = Follower.new(settings, from_zero), printed = 0
   for index, step in steps {
     // What's been printed is all that was disputed so far.
     invariant printed == print_disagreement.calls.size and printed == disputes(steps[..index]).size
-    invariant reducer.settings == settings and reducer.history == events_of(steps[..index])
-    invariant full_run.steps == steps[..index]
-    invariant every reply in reducer.late { late_for_old(steps).has(reply) }
+    invariant follower.reducer.settings == settings and follower.from_zero == from_zero
+    invariant follower.full_run.steps == steps[..index]
     invariant every Disagreement.confirm returned found { was_printed(found) }
 
-    proof next_step_fits(steps, index)
-    full_run.follow(step)
-    found = reducer.follow(step) else continue
+    proof first_steps_fit(steps, index + 1)
+    block = follower.follow(step) else continue
     prove disputes(steps) == disputes(steps[..index]) + [step] + disputes(steps[index + 1..])
     printed += 1
-    print_disagreement(printed, Block.new(settings, found, from_zero), full_run)
+    print_disagreement(printed, block, follower.full_run)
   }
 
   printed
@@ -135,27 +118,10 @@ fn print_disagreements(settings: Settings, steps: [Step], from_zero: Bool) -> In
 
 spec fn disputes(steps: [Step]) -> [Step] { steps.filter(step => is_disputed(step)) }
 
-spec fn stops_at(full_run: FullRun, steps: [Step], step: Step) -> Bool {
-  full_run.steps.size <= steps.size
-    and full_run.steps == steps[..full_run.steps.size]
-    and full_run.steps.last() == step
-}
-
 spec fn was_printed(found: Disagreement) -> Bool {
   any report.disagreement(_, worded, _) returned text {
     worded.found == found and io.write_stdout("\n{text}") returned _
   }
-}
-
-// In a run of a valid trace, the events up to any step make a valid trace too.
-proof fn next_step_fits(steps: [Step], index: Int) {
-  require trace.is_valid(events_of(steps)), 0 <= index < steps.size
-
-  spec so_far = events_of(steps[..index + 1])
-  claim so_far == events_of(steps[..index]) + events_of([steps[index]])
-  claim trace.is_valid(so_far) and is_drawn_from(so_far, events_of(steps))
-
-  trace.prefix_is_valid(events_of(steps), so_far.size)
 }
 
 fn print_disagreement(number: Int, block: Block, full_run: FullRun) {
@@ -186,19 +152,8 @@ fn print_alone(settings: Settings, steps: [Step], number: Positive, from_zero: B
     shown == number and disputes(steps).get(number - 1) == block.found.step
   }
 
-  // It keeps the full report's rules for a reduced trace.
-  claim before report.disagreement(_, block, _) {
-    was_replayed(settings, block.found) and is_drawn_from(block.found.reduced, events_of(steps))
-  }
-
-  claim before report.disagreement(_, block, _) {
-    is_drawn_from(late_for_old(block.found.replay), late_for_old(steps))
-  }
-
-  claim before report.disagreement(_, block, _) { block.is_moved_as_asked(settings, from_zero) }
-
   claim before report.disagreement(_, block, full_run) {
-    stops_at(full_run, steps, block.found.step)
+    block.keeps_rules(settings, steps, from_zero) and block.can_be_noted_by(full_run, steps)
   }
 
   claim if succeeds {
@@ -209,22 +164,23 @@ fn print_alone(settings: Settings, steps: [Step], number: Positive, from_zero: B
   claim search.reduce.calls.size <= 1
 
   index = find_disagreement(steps, number)
-  proof next_step_fits(steps, index)
-  proof earlier_steps_fit(steps, index)
-  var reducer = Reducer.after(settings, steps[..index])
-  prove every reply in reducer.late { late_for_old(steps).has(reply) }
-  found = reducer.follow(steps[index]) else panic("a disputed step has a disagreement")
-  block = Block.new(settings, found, from_zero)
-  io.write_stdout(report.disagreement(number, block, FullRun.new(steps[..index + 1])))
+  proof first_steps_fit(steps, index)
+  proof first_steps_fit(steps, index + 1)
+  var follower = Follower.new(settings, from_zero, earlier: steps[..index])
+  block = follower.follow(steps[index]) else panic("a disputed step has a disagreement")
+  io.write_stdout(report.disagreement(number, block, follower.full_run))
 }
 
-// The steps before any other make a valid trace, and their late replies are the whole run's too.
-proof fn earlier_steps_fit(steps: [Step], index: Int) {
-  require trace.is_valid(events_of(steps)), 0 <= index < steps.size
-  claim trace.is_valid(events_of(steps[..index]))
-  claim is_drawn_from(late_for_old(steps[..index]), late_for_old(steps))
+// A run's first steps make a valid trace, and their events and late replies are the whole run's
+// too.
+proof fn first_steps_fit(steps: [Step], size: Int) {
+  require trace.is_valid(events_of(steps)), 0 <= size <= steps.size
 
-  trace.prefix_is_valid(events_of(steps), events_of(steps[..index]).size)
+  spec so_far = events_of(steps[..size])
+  claim trace.is_valid(so_far) and is_drawn_from(so_far, events_of(steps))
+  claim is_drawn_from(late_for_old(steps[..size]), late_for_old(steps))
+
+  trace.prefix_is_valid(events_of(steps), so_far.size)
 }
 
 // Returns the index of its step.

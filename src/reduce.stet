@@ -7,8 +7,8 @@ import ./trace { Event, Trace, is_drawn_from, is_in_order, is_valid }
 
 pub type Reducer {
   pub readonly settings: Settings,
-  pub readonly history: Trace = [],
-  pub readonly late: Set<Event> = Set(),  // the replies in it that were late for the old breaker
+  pub readonly history: Trace,
+  pub readonly late: Set<Event>,  // the replies in it that were late for the old breaker
 
   // Disagreements come in runs with one cause. So the last one's reduced trace, and all that has
   // happened since, often shows the next one too.
@@ -16,18 +16,16 @@ pub type Reducer {
 }
   claim is_valid(@history) and is_in_order(@guess) and is_drawn_from(@guess, @history)
 
-pub fn Reducer.new(settings: Settings) -> Reducer { Reducer { settings } }
-
-// Joins a run after these first steps of it, and reduces none of their disagreements.
-pub fn Reducer.after(settings: Settings, steps: [Step]) -> Reducer {
-  proved require is_valid(events_of(steps))
-  claim result.settings == settings and result.history == events_of(steps)
-  claim every reply: Event { result.late.has(reply) == late_for_old(steps).has(reply) }
+// Joins a run after its `earlier` steps, and reduces none of their disagreements.
+pub fn Reducer.new(settings: Settings, earlier: [Step] = []) -> Reducer {
+  proved require is_valid(events_of(earlier))
+  claim result.settings == settings and result.history == events_of(earlier)
+  claim every reply: Event { result.late.has(reply) == late_for_old(earlier).has(reply) }
 
   Reducer {
     settings,
-    history: steps.filter_map(step => step.event),
-    late: Set.of(late_replies_in(steps)),
+    history: earlier.filter_map(step => step.event),
+    late: Set.of(late_replies_in(earlier)),
   }
 }
 

@@ -78,7 +78,7 @@ test "a disagreement that's reduced alone keeps the same rules" {
     events = busy_trace(u32(seed), 100)
     steps = shadow.run(settings, events)
     index = steps.find_last_where(step => step.is_disagreement()) else continue
-    var reducer = Reducer.after(settings, steps[..index])
+    var reducer = Reducer.new(settings, steps[..index])
     found = try reducer.follow(steps[index])
     expect found.step == steps[index]
     check_reduction(settings, events, late_replies(steps), found)

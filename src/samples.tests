@@ -1,6 +1,6 @@
 // Small settings and busy traces, for tests in which the breakers should change state often.
 import random
-import ./block { Block }
+import ./block { Block, Follower }
 import ./disagreement { Disagreement }
 import ./reduce { Reducer }
 import ./settings { Settings }
@@ -43,7 +43,8 @@ pub fn disagreements(settings: Settings, steps: [Step]) -> List<Disagreement> {
 }
 
 pub fn blocks(settings: Settings, steps: [Step], from_zero: Bool = false) -> List<Block> {
-  disagreements(settings, steps).map(found => Block.new(settings, found, from_zero))
+  var follower = Follower.new(settings, from_zero)
+  steps.filter_map(step => follower.follow(step))
 }
 
 // The replies that were late for the old breaker, found without the code's `late_replies_in`.

@@ -62,7 +62,7 @@ test "a long outage is reduced to a short trace, for the cost of ten replays" {
     for index, step in steps {
       if not (40_000 <= step.at < 41_100 and step.is_disagreement()) { continue }
 
-      var reducer = Reducer.after(Settings {}, steps[..index])
+      var reducer = Reducer.new(Settings {}, steps[..index])
       asked = Legacy.start.calls.size
       found = try reducer.follow(step)
 
