@@ -1,6 +1,7 @@
 // These tests run the real main and the real Go code, on a simulated machine.
 import server/scenarios { CommandResult, run_command, write_file }
 import ./samples { busy_trace, small_settings }
+import ./shadow { Step }
 
 const slow_success: [u8] = embed "../traces/slow-success.txt"
 
