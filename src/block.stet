@@ -85,7 +85,14 @@ pub fn Follower.follow(edit self, step: Step) -> Block? {
     block.found.step == step and block.keeps_rules(@reducer.settings, @full_run.steps, @from_zero)
   }
 
+  spec before = @full_run.steps
+  prove events_of(before + [step]) == events_of(before) + events_of([step])
+  prove late_for_old(before + [step]) == late_for_old(before) + late_for_old([step])
   @full_run.follow(step)
   found = try @reducer.follow(step)
+  prove @reducer.history == events_of(@full_run.steps)
+  prove every reply: Event { @reducer.late.has(reply) == late_for_old(@full_run.steps).has(reply) }
+  prove is_drawn_from(late_for_old(found.replay), late_for_old(@full_run.steps))
+  prove is_drawn_from(found.reduced, events_of(@full_run.steps))
   Block.new(@reducer.settings, found, @from_zero)
 }

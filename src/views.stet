@@ -62,8 +62,9 @@ fn print_disagreements(settings: Settings, steps: [Step], from_zero: Bool) -> In
     invariant every Disagreement.confirm returned found { was_printed(found) }
 
     proof first_steps_fit(steps, index + 1)
+    prove disputes(steps)
+      == disputes(steps[..index]) + disputes([step]) + disputes(steps[index + 1..])
     block = follower.follow(step) else continue
-    prove disputes(steps) == disputes(steps[..index]) + [step] + disputes(steps[index + 1..])
     printed += 1
     print_disagreement(printed, block, follower.full_run)
   }
