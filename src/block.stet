@@ -91,7 +91,10 @@ pub fn Follower.follow(edit self, step: Step) -> Block? {
   @full_run.follow(step)
   found = try @reducer.follow(step)
   prove @reducer.history == events_of(@full_run.steps)
-  prove every reply: Event { @reducer.late.has(reply) == late_for_old(@full_run.steps).has(reply) }
+  prove every reply: Event {
+    @reducer.late.has(reply) == late_for_old(@full_run.steps).has(reply)
+  }
+
   prove is_drawn_from(late_for_old(found.replay), late_for_old(@full_run.steps))
   prove is_drawn_from(found.reduced, events_of(@full_run.steps))
   Block.new(@reducer.settings, found, @from_zero)

@@ -3,16 +3,51 @@ import server/scenarios { CommandResult, run_command, write_file }
 import ./samples { busy_trace, small_settings }
 import ./shadow { Step }
 
-const slow_success: [u8] = embed "../traces/slow-success.txt"
+const slow_success_file: [u8] = embed "../traces/slow-success.txt"
+const slow_success: Text = slow_success_file.utf8_lossy()
 
+// One failure opens a breaker, and one successful trial closes it.
+const hasty = "--min-results 1 --trials-to-close 1"
+
+// With the hasty settings, this has three disagreements in two splits.
+const two_splits = """
+  0 start 1
+  100 start 2
+  200 fail 2
+  1300 fail 1
+  1400 start 3
+  1500 start 4
+  1600 fail 4
+  2700 start 5
+  2800 ok 5
+  2900 start 6
+  3000 fail 6
+  4100 start 7
+  4200 start 8
+  4300 ok 7
+  4400 ok 8
+  """
+
+// The machine has the slow-success trace in a file named slow.
 pub fn with_tool(scene: fn()) {
-  scenarios.run(main, autostart: false, files: [("slow", slow_success.utf8_lossy())], scene)
+  scenarios.run(main, autostart: false, files: [("slow", slow_success)], scene)
 }
 
 pub fn check_command(command: Str, printed: Str, exit_code: u8 = 1) {
   with_tool(() => {
     expect run_command(command) == CommandResult { exit_code, stdout: printed }
   })
+}
+
+fn check_replay(options: Str, input: Str, printed: Str, exit_code: u8 = 1) {
+  with_tool(() => {
+    expect run_command("replay - {options}", input: input)
+      == CommandResult { exit_code, stdout: printed }
+  })
+}
+
+fn trouble(message: Str) -> CommandResult {
+  CommandResult { exit_code: 2, stderr: "breaker-double: {message}\n" }
 }
 
 const slow_success_report = """
@@ -132,10 +167,6 @@ test "a run gives the same report as replaying its printed trace" with scenarios
   })
 }
 
-fn trouble(message: Str) -> CommandResult {
-  CommandResult { exit_code: 2, stderr: "breaker-double: {message}\n" }
-}
-
 test "a bad file, trace or setting is refused before anything is printed" with scenarios {
   with_tool(() => {
     expect run_command("replay x") == trouble("\"x\": no such file or folder")
@@ -147,13 +178,6 @@ test "a bad file, trace or setting is refused before anything is printed" with s
     ) == trouble("line 5: this call hasn't started, or has already replied")
     expect run_command("replay slow --min-results 0")
       == trouble("--min-results must be at least 1 (see --help)")
-  })
-}
-
-fn check_replay(options: Str, input: Str, printed: Str, exit_code: u8 = 1) {
-  with_tool(() => {
-    expect run_command("replay - {options}", input: input)
-      == CommandResult { exit_code, stdout: printed }
   })
 }
 
@@ -193,7 +217,7 @@ test "the success of a call that the old breaker refused isn't shown as late" wi
     Of 5 calls, old admitted 3 and new admitted 4. They disagreed about 1.
 
     """
-  check_replay("--min-results 1 --max-trials 1 --trials-to-close 1", input, printed)
+  check_replay("{hasty} --max-trials 1", input, printed)
 }
 
 test "the failure of a call that the old breaker refused isn't shown as late" with scenarios {
@@ -232,7 +256,7 @@ test "the failure of a call that the old breaker refused isn't shown as late" wi
     Of 6 calls, old admitted 3 and new admitted 4. They disagreed about 1.
 
     """
-  check_replay("--min-results 1 --trials-to-close 1", input, printed)
+  check_replay(hasty, input, printed)
 }
 
 test "a success that the old breaker heard in time isn't shown as late" with scenarios {
@@ -342,26 +366,6 @@ test "a failure that the old breaker heard in time isn't shown as late" with sce
   check_replay("--min-results 2", input, printed)
 }
 
-// With these settings, the trace has three disagreements in two splits.
-const hasty = "--min-results 1 --trials-to-close 1"
-const two_splits = """
-  0 start 1
-  100 start 2
-  200 fail 2
-  1300 fail 1
-  1400 start 3
-  1500 start 4
-  1600 fail 4
-  2700 start 5
-  2800 ok 5
-  2900 start 6
-  3000 fail 6
-  4100 start 7
-  4200 start 8
-  4300 ok 7
-  4400 ok 8
-  """
-
 test "one disagreement is printed on request, and nothing else" with scenarios {
   printed = """
     # Disagreement 2: call 4 at 1500 ms
@@ -402,24 +406,6 @@ test "a disagreement that the run doesn't have is refused" with scenarios {
 }
 
 test "an overview names the late replies that closed the old breaker" with scenarios {
-  input = """
-    0 start 1
-    10 start 2
-    100 start 3
-    110 fail 3
-    200 start 4
-    210 fail 4
-    300 start 5
-    310 fail 5
-    400 start 6
-    410 fail 6
-    1500 ok 1
-    1510 ok 2
-    1600 start 7
-    1610 fail 7
-    1700 start 8
-    1710 fail 8
-    """
   printed = """
     Split 1: 1510 ms to the end
     Late replies: 1500 ok 1, 1510 ok 2
@@ -433,7 +419,7 @@ test "an overview names the late replies that closed the old breaker" with scena
     Of 8 calls, old admitted 8 and new admitted 7. They disagreed about 1.
 
     """
-  check_replay("--overview", input, printed)
+  check_replay("--overview", slow_success, printed)
 }
 
 test "an overview names only the late replies that are still in the window" with scenarios {
@@ -581,24 +567,7 @@ test "an overview and one disagreement can't both be asked for" with scenarios {
 
 test "a real log's reduced trace starts at 0 ms on request, and its timelines don't move"
     with scenarios {
-  input = """
-    1799251200037 start 1
-    1799251200047 start 2
-    1799251200137 start 3
-    1799251200147 fail 3
-    1799251200237 start 4
-    1799251200247 fail 4
-    1799251200337 start 5
-    1799251200347 fail 5
-    1799251200437 start 6
-    1799251200447 fail 6
-    1799251201537 ok 1
-    1799251201547 ok 2
-    1799251201637 start 7
-    1799251201647 fail 7
-    1799251201737 start 8
-    1799251201747 fail 8
-    """
+  input = trace.format(trace.parse(slow_success).map(event => event.later_by(1799251200037)))
   printed = """
     State timelines
                ms  old        new        after
@@ -721,24 +690,6 @@ test "each block is moved by its own amount" with scenarios {
 }
 
 test "a block that already starts at 0 ms still gives its amount" with scenarios {
-  input = """
-    0 start 1
-    10 start 2
-    100 start 3
-    110 fail 3
-    200 start 4
-    210 fail 4
-    300 start 5
-    310 fail 5
-    400 start 6
-    410 fail 6
-    1500 ok 1
-    1510 ok 2
-    1600 start 7
-    1610 fail 7
-    1700 start 8
-    1710 fail 8
-    """
   printed = """
     # Disagreement 1: call 8 at 1700 ms
     # Old admitted it while closed, and new refused it while open.
@@ -762,7 +713,7 @@ test "a block that already starts at 0 ms still gives its amount" with scenarios
     1700 start 8     #  admitted                refused
 
     """
-  check_replay("--from-zero --disagreement 1", input, printed)
+  check_replay("--from-zero --disagreement 1", slow_success, printed)
 }
 
 test "with no disagreement, there's nothing to move" with scenarios {
@@ -904,7 +855,7 @@ test "a late reply that the old breaker really ignored gets a note" with scenari
     7000 start 8     #  refused               admitted
 
     """
-  check_replay("--min-results 1 --trials-to-close 1 --disagreement 2", input, printed)
+  check_replay("{hasty} --disagreement 2", input, printed)
 }
 
 test "a block with a note replays as it reads, and is then a full run that needs none"
@@ -941,7 +892,7 @@ test "a block with a note replays as it reads, and is then a full run that needs
     Of 3 calls, old admitted 2 and new admitted 3. They disagreed about 1.
 
     """
-  check_replay("--min-results 1 --trials-to-close 1", input, printed)
+  check_replay(hasty, input, printed)
 }
 
 fn as_options(settings: Settings) -> Text {
@@ -1106,7 +1057,7 @@ test "a hung call that had really replied gets a note" with scenarios {
     5800 start 6     #  admitted              refused
 
     """
-  options = "--min-results 1 --max-trials 1 --trials-to-close 1 --disagreement 4"
+  options = "{hasty} --max-trials 1 --disagreement 4"
   check_replay(options, input, printed)
 }
 
@@ -1155,7 +1106,7 @@ test "a hung call that only replied after the disputed call gets none" with scen
     Of 4 calls, old admitted 3 and new admitted 3. They disagreed about 2.
 
     """
-  check_replay("--min-results 1 --max-trials 1 --trials-to-close 1", input, printed)
+  check_replay("{hasty} --max-trials 1", input, printed)
 }
 
 test "a disagreement that never happened gets a note" with scenarios {
