@@ -1,5 +1,7 @@
+import server/scenarios { CommandResult, run_command }
 import ./block { Block }
 import ./disagreement { Disagreement }
+import ./main { check_replay, hasty, slow_success, with_tool }
 import ./samples { blocks, busy_trace, late_replies, small_settings }
 
 // A plain model of `keeps_steps`, which compares just the times and the columns that a block shows.
@@ -147,4 +149,257 @@ test "a block whose new breaker would open a reply sooner from 0 ms moves by who
     94072 start 949
     """)
   expect amount_to_move(Settings {}, events, shadow.run(Settings {}, events)) == 83400
+}
+
+// The rest run the command with `--from-zero`.
+
+test "a real log's reduced trace starts at 0 ms on request, and its timelines don't move"
+    with scenarios {
+  input = trace.format(trace.parse(slow_success).map(event => event.later_by(1799251200037)))
+  printed = """
+    State timelines
+               ms  old        new        after
+                0  closed     closed
+    1799251200447  open       open       call 6 failed
+    1799251201447  half-open  half-open  a cool-down ended
+    1799251201547  closed     half-open  call 2 succeeded, late
+    1799251201647  closed     open       call 7 failed
+
+    # Disagreement 1: call 8 at 1700 ms
+    # Old admitted it while closed, and new refused it while open.
+    # Add 1799251200037 ms for the full run's times.
+    # reduced trace  #  old                     new
+    0 start 1        #  admitted                admitted
+    10 start 2       #  admitted                admitted
+    100 start 3      #  admitted                admitted
+    110 fail 3       #  reply                   reply
+    200 start 4      #  admitted                admitted
+    210 fail 4       #  reply                   reply
+    300 start 5      #  admitted                admitted
+    310 fail 5       #  reply                   reply
+    400 start 6      #  admitted                admitted
+    410 fail 6       #  reply, now open         reply, now open
+    # 1410           #  now half-open           now half-open
+    1500 ok 1        #  late reply              late reply
+    1510 ok 2        #  late reply, now closed  late reply
+    1600 start 7     #  admitted                admitted
+    1610 fail 7      #  reply                   reply, now open
+    1700 start 8     #  admitted                refused
+
+    Of 8 calls, old admitted 8 and new admitted 7. They disagreed about 1.
+
+    """
+  check_replay("--from-zero", input, printed)
+}
+
+test "one disagreement starts at 0 ms on request, and keeps its number" with scenarios {
+  input = """
+    40 start 1
+    90 ok 1
+    52345 start 2
+    52400 start 3
+    52450 fail 3
+    53600 fail 2
+    53700 start 4
+    53750 start 5
+    53800 ok 4
+    53900 ok 5
+    """
+  printed = """
+    # Disagreement 2: call 5 at 1405 ms
+    # Old refused it while open, and new admitted it while half-open.
+    # Add 52345 ms for the full run's times.
+    # reduced trace  #  old                   new
+    0 start 2        #  admitted              admitted
+    55 start 3       #  admitted              admitted
+    105 fail 3       #  reply, now open       reply, now open
+    # 1105           #  now half-open         now half-open
+    1255 fail 2      #  late reply, now open  late reply
+    1405 start 5     #  refused               admitted
+
+    """
+  check_replay("--from-zero {hasty} --disagreement 2", input, printed)
+}
+
+test "each block is moved by its own amount" with scenarios {
+  input = """
+    7013 start 1
+    8113 start 2
+    8153 start 3
+    8303 start 4
+    8453 fail 3
+    9553 fail 1
+    9593 start 5
+    9743 ok 5
+    10843 start 6
+    10993 start 7
+    11033 fail 2
+    11073 start 8
+    """
+  printed = """
+    State timelines
+       ms  old        new        after
+        0  closed     closed
+     8453  open       open       call 3 failed
+     9453  half-open  half-open  a cool-down ended
+     9553  open       half-open  call 1 failed, late
+     9743  open       closed     call 5 succeeded
+    10553  half-open  closed     a cool-down ended
+    11033  open       closed     call 2 failed, late
+
+    # Disagreement 1: call 5 at 2580 ms
+    # Old refused it while open, and new admitted it while half-open.
+    # Add 7013 ms for the full run's times.
+    # reduced trace  #  old                   new
+    0 start 1        #  admitted              admitted
+    1140 start 3     #  admitted              admitted
+    1440 fail 3      #  reply, now open       reply, now open
+    # 2440           #  now half-open         now half-open
+    2540 fail 1      #  late reply, now open  late reply
+    2580 start 5     #  refused               admitted
+
+    # Disagreement 2: call 8 at 2960 ms
+    # Old refused it while open, and new admitted it while closed.
+    # Add 8113 ms for the full run's times.
+    # reduced trace  #  old                   new
+    0 start 2        #  admitted              admitted
+    40 start 3       #  admitted              admitted
+    340 fail 3       #  reply, now open       reply, now open
+    # 1340           #  now half-open         now half-open
+    1480 start 5     #  admitted              admitted
+    1630 ok 5        #  reply, now closed     reply, now closed
+    2920 fail 2      #  late reply, now open  late reply
+    2960 start 8     #  refused               admitted
+
+    Of 8 calls, old admitted 6 and new admitted 8. They disagreed about 2.
+
+    """
+  check_replay("--from-zero {hasty}", input, printed)
+}
+
+test "a block that already starts at 0 ms still gives its amount" with scenarios {
+  printed = """
+    # Disagreement 1: call 8 at 1700 ms
+    # Old admitted it while closed, and new refused it while open.
+    # Add 0 ms for the full run's times.
+    # reduced trace  #  old                     new
+    0 start 1        #  admitted                admitted
+    10 start 2       #  admitted                admitted
+    100 start 3      #  admitted                admitted
+    110 fail 3       #  reply                   reply
+    200 start 4      #  admitted                admitted
+    210 fail 4       #  reply                   reply
+    300 start 5      #  admitted                admitted
+    310 fail 5       #  reply                   reply
+    400 start 6      #  admitted                admitted
+    410 fail 6       #  reply, now open         reply, now open
+    # 1410           #  now half-open           now half-open
+    1500 ok 1        #  late reply              late reply
+    1510 ok 2        #  late reply, now closed  late reply
+    1600 start 7     #  admitted                admitted
+    1610 fail 7      #  reply                   reply, now open
+    1700 start 8     #  admitted                refused
+
+    """
+  check_replay("--from-zero --disagreement 1", slow_success, printed)
+}
+
+test "with no disagreement, there's nothing to move" with scenarios {
+  input = """
+    1799251200037 start 1
+    1799251200087 fail 1
+    1799251200137 start 2
+    1799251201137 start 3
+    1799251201187 ok 3
+    """
+  printed = """
+    State timelines
+               ms  old        new        after
+                0  closed     closed
+    1799251200087  open       open       call 1 failed
+    1799251201087  half-open  half-open  a cool-down ended
+    1799251201187  closed     closed     call 3 succeeded
+
+    Of 3 calls, old admitted 2 and new admitted 2. They disagreed about 0.
+
+    """
+  check_replay("--from-zero {hasty}", input, printed, exit_code: 0)
+}
+
+test "a block that would lose its disagreement at 0 ms moves by whole buckets" with scenarios {
+  // The failures share a bucket, and wouldn't if they were at 190 and 210 ms.
+  options = "--min-results 2 --buckets 1"
+  input = """
+    1799251200037 start 1
+    1799251200207 start 2
+    1799251200217 start 3
+    1799251200227 fail 2
+    1799251200247 fail 3
+    1799251201300 fail 1
+    1799251201400 start 4
+    """
+  printed = """
+    # Disagreement 1: call 4 at 1400 ms
+    # Old refused it while open, and new admitted it while half-open.
+    # Add 1799251200000 ms for the full run's times.
+    # reduced trace  #  old                   new
+    37 start 1       #  admitted              admitted
+    207 start 2      #  admitted              admitted
+    217 start 3      #  admitted              admitted
+    227 fail 2       #  reply                 reply
+    247 fail 3       #  reply, now open       reply, now open
+    # 1247           #  now half-open         now half-open
+    1300 fail 1      #  late reply, now open  late reply
+    1400 start 4     #  refused               admitted
+
+    """
+  with_tool(() => {
+    expect run_command("replay - {options} --from-zero --disagreement 1", input: input)
+      == CommandResult { exit_code: 1, stdout: printed }
+    expect run_command("replay - {options} --from-zero", input: input).stdout.contains(printed)
+
+    replayed = run_command("replay - {options} --disagreement 1", input: printed)
+    expect replayed.stdout.lines()[..2] == printed.lines()[..2]
+  })
+}
+
+test "a block that would take other steps from 0 ms moves by whole buckets" with scenarios {
+  input = """
+    6300 start 3
+    6400 start 4
+    6500 start 5
+    7500 fail 4
+    7600 ok 3
+    8600 start 6
+    8700 ok 5
+    8800 start 7
+    8900 ok 6
+    9000 fail 7
+    9200 start 9
+    9300 fail 9
+    9800 start 10
+    """
+  printed = """
+    # Disagreement 2: call 10 at 3800 ms
+    # Old refused it while open, and new admitted it while closed.
+    # Add 6000 ms for the full run's times.
+    # reduced trace  #  old                     new
+    300 start 3      #  admitted                admitted
+    400 start 4      #  admitted                admitted
+    500 start 5      #  admitted                admitted
+    1500 fail 4      #  reply                   reply
+    1600 ok 3        #  reply, now open         reply, now open
+    # 2600           #  now half-open           now half-open
+    2600 start 6     #  admitted                admitted
+    2700 ok 5        #  late reply, now closed  late reply
+    2800 start 7     #  admitted                refused
+    2900 ok 6        #  reply                   reply, now closed
+    3000 fail 7      #  reply                   -
+    3200 start 9     #  admitted                admitted
+    3300 fail 9      #  reply, now open         reply
+    3800 start 10    #  refused                 admitted
+
+    """
+  options = "--min-results 2 --bucket-ms 1000 --buckets 1 --max-trials 1 --trials-to-close 1"
+  check_replay("{options} --disagreement 2 --from-zero", input, printed)
 }
