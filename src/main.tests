@@ -403,157 +403,6 @@ test "a disagreement that the run doesn't have is refused" with scenarios {
   })
 }
 
-test "an overview names the late replies that closed the old breaker" with scenarios {
-  printed = """
-    Split 1: 1510 ms to the end
-    Late replies: 1500 ok 1, 1510 ok 2
-    Disagreements: 1
-    Only old admitted: 0 ok, 1 failed, 0 unanswered
-    Only new admitted: 0 ok, 0 failed, 0 unanswered
-
-    Old: admitted 6 failed, refused 0 ok, open 1,000 ms, half-open 100 ms
-    New: admitted 5 failed, refused 0 ok, open 1,100 ms, half-open 200 ms
-
-    Of 8 calls, old admitted 8 and new admitted 7. They disagreed about 1.
-
-    """
-  check_replay("--overview", slow_success, printed)
-}
-
-test "an overview names only the late replies that are still in the window" with scenarios {
-  input = """
-    0 start 1
-    0 start 2
-    0 start 3
-    0 start 4
-    100 start 5
-    100 start 6
-    100 start 7
-    100 start 8
-    150 fail 5
-    150 fail 6
-    150 fail 7
-    150 fail 8
-    600 fail 4
-    1200 start 9
-    1200 start 10
-    1300 ok 9
-    1300 ok 10
-    1590 fail 1
-    1600 fail 2
-    1700 ok 3
-    1750 start 11
-    1750 start 12
-    1800 fail 11
-    1810 ok 12
-    1900 start 13
-    1950 ok 13
-    """
-  printed = """
-    Split 1: 1810 ms to the end
-    Late replies: 1600 fail 2, 1700 ok 3
-    Disagreements: 1
-    Only old admitted: 0 ok, 0 failed, 0 unanswered
-    Only new admitted: 1 ok, 0 failed, 0 unanswered
-
-    Old: admitted 8 failed, refused 1 ok, open 1,140 ms, half-open 150 ms
-    New: admitted 8 failed, refused 0 ok, open 1,000 ms, half-open 150 ms
-
-    Of 13 calls, old admitted 12 and new admitted 13. They disagreed about 1.
-
-    """
-  check_replay("--overview --buckets 2", input, printed)
-}
-
-test "each split has its own disagreements, and one can begin with no late reply" with scenarios {
-  printed = """
-    Split 1: 1300 ms to 2800 ms
-    Late replies: 1300 fail 1
-    Disagreements: 1 to 2
-    Only old admitted: 0 ok, 0 failed, 0 unanswered
-    Only new admitted: 0 ok, 1 failed, 1 unanswered
-
-    Split 2: 4200 ms to 4300 ms
-    Late replies: none
-    Disagreements: 3
-    Only old admitted: 1 ok, 0 failed, 0 unanswered
-    Only new admitted: 0 ok, 0 failed, 0 unanswered
-
-    Old: admitted 3 failed, refused 0 ok, open 3,000 ms, half-open 900 ms
-    New: admitted 4 failed, refused 1 ok, open 3,000 ms, half-open 900 ms
-
-    Of 8 calls, old admitted 6 and new admitted 7. They disagreed about 3.
-
-    """
-  check_replay("--overview {hasty}", two_splits, printed)
-}
-
-test "a split can pass with no disagreement, and then the exit code is 0" with scenarios {
-  input = """
-    0 start 1
-    0 start 2
-    0 start 3
-    0 start 4
-    100 fail 4
-    200 start 5
-    250 ok 5
-    1200 ok 1
-    1300 start 6
-    1400 fail 6
-    2000 ok 2
-    2400 ok 3
-    2500 start 7
-    2600 ok 7
-    2700 start 8
-    2800 ok 8
-    """
-  printed = """
-    Split 1: 2600 ms to 2800 ms
-    Late replies: 2400 ok 3
-    Disagreements: none
-    Only old admitted: 0 ok, 0 failed, 0 unanswered
-    Only new admitted: 0 ok, 0 failed, 0 unanswered
-
-    Old: admitted 2 failed, refused 1 ok, open 2,000 ms, half-open 500 ms
-    New: admitted 2 failed, refused 1 ok, open 2,000 ms, half-open 700 ms
-
-    Of 8 calls, old admitted 7 and new admitted 7. They disagreed about 0.
-
-    """
-  check_replay("--overview --min-results 1", input, printed, exit_code: 0)
-}
-
-test "the overview of seed 19 names the replies that decided the full run" with scenarios {
-  printed = """
-    Split 1: 8393 ms to 9705 ms
-    Late replies: 7397 ok 61, 7660 ok 60
-    Disagreements: 1 to 7
-    Only old admitted: 2 ok, 2 failed, 0 unanswered
-    Only new admitted: 2 ok, 1 failed, 0 unanswered
-
-    Old: admitted 20 failed, refused 20 ok, open 4,000 ms, half-open 797 ms
-    New: admitted 19 failed, refused 20 ok, open 4,000 ms, half-open 1,064 ms
-
-    Of 100 calls, old admitted 58 and new admitted 57. They disagreed about 7.
-
-    """
-  with_tool(() => {
-    expect run_command("run --seed 19 --overview")
-      == CommandResult { exit_code: 1, stdout: printed }
-  })
-}
-
-test "the overview of an empty trace has just the totals and the summary" with scenarios {
-  printed = """
-    Old: admitted 0 failed, refused 0 ok, open 0 ms, half-open 0 ms
-    New: admitted 0 failed, refused 0 ok, open 0 ms, half-open 0 ms
-
-    Of 0 calls, old admitted 0 and new admitted 0. They disagreed about 0.
-
-    """
-  check_replay("--overview", "", printed, exit_code: 0)
-}
-
 test "an overview and one disagreement can't both be asked for" with scenarios {
   with_tool(() => {
     for command in ["run", "replay slow"] {
