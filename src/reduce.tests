@@ -1,3 +1,5 @@
+import server/scenarios
+import ./main { check_replay, hasty }
 import ./samples { busy_trace, disagreements, late_replies, small_settings }
 import ./traffic
 
@@ -95,4 +97,191 @@ test "seed 19 doesn't blame call 34, which both breakers refused" {
   for one in found {
     expect not one.replay.any(step => step.legacy.part == :late_reply and step.event?.call == 34)
   }
+}
+
+// The rest run the command on traces in which a careless cut would make up a late reply.
+
+test "the success of a call that the old breaker refused isn't shown as late" with scenarios {
+  input = """
+    0 start 1
+    100 start 2
+    200 fail 2
+    1300 start 3
+    1400 start 4
+    1500 fail 1
+    1600 ok 3
+    1800 ok 4
+    1900 start 5
+    """
+  printed = """
+    State timelines
+      ms  old        new        after
+       0  closed     closed
+     200  open       open       call 2 failed
+    1200  half-open  half-open  a cool-down ended
+    1500  open       half-open  call 1 failed, late
+    1600  open       closed     call 3 succeeded, late for old
+
+    # Disagreement 1: call 5 at 1900 ms
+    # Old refused it while open, and new admitted it while closed.
+    # reduced trace  #  old                   new
+    0 start 1        #  admitted              admitted
+    100 start 2      #  admitted              admitted
+    200 fail 2       #  reply, now open       reply, now open
+    # 1200           #  now half-open         now half-open
+    1300 start 3     #  admitted              admitted
+    1500 fail 1      #  late reply, now open  late reply
+    1600 ok 3        #  late reply            reply, now closed
+    1900 start 5     #  refused               admitted
+
+    Of 5 calls, old admitted 3 and new admitted 4. They disagreed about 1.
+
+    """
+  check_replay("{hasty} --max-trials 1", input, printed)
+}
+
+test "the failure of a call that the old breaker refused isn't shown as late" with scenarios {
+  input = """
+    0 start 1
+    500 fail 1
+    600 start 2
+    1700 start 3
+    2200 start 4
+    2700 start 5
+    3800 fail 4
+    4900 fail 3
+    5000 fail 5
+    5100 start 6
+    """
+  printed = """
+    State timelines
+      ms  old        new        after
+       0  closed     closed
+     500  open       open       call 1 failed
+    1500  half-open  half-open  a cool-down ended
+    3800  open       open       call 4 failed
+    4800  half-open  half-open  a cool-down ended
+    4900  open       half-open  call 3 failed, late
+
+    # Disagreement 1: call 6 at 5100 ms
+    # Old refused it while open, and new admitted it while half-open.
+    # reduced trace  #  old                   new
+    1700 start 3     #  admitted              admitted
+    2200 start 4     #  admitted              admitted
+    3800 fail 4      #  reply, now open       reply, now open
+    # 4800           #  now half-open         now half-open
+    4900 fail 3      #  late reply, now open  late reply
+    5100 start 6     #  refused               admitted
+
+    Of 6 calls, old admitted 3 and new admitted 4. They disagreed about 1.
+
+    """
+  check_replay(hasty, input, printed)
+}
+
+test "a success that the old breaker heard in time isn't shown as late" with scenarios {
+  input = """
+    0 start 1
+    100 start 2
+    300 start 3
+    800 ok 3
+    1000 start 4
+    1500 fail 2
+    2600 start 5
+    3700 ok 1
+    3800 fail 4
+    4000 ok 5
+    4100 start 6
+    """
+  printed = """
+    State timelines
+      ms  old        new        after
+       0  closed     closed
+    1500  open       open       call 2 failed
+    2500  half-open  half-open  a cool-down ended
+    3700  closed     half-open  call 1 succeeded, late
+    4000  open       closed     call 5 succeeded
+
+    # Disagreement 1: call 6 at 4100 ms
+    # Old refused it while open, and new admitted it while closed.
+    # reduced trace  #  old                     new
+    0 start 1        #  admitted                admitted
+    100 start 2      #  admitted                admitted
+    300 start 3      #  admitted                admitted
+    800 ok 3         #  reply                   reply
+    1000 start 4     #  admitted                admitted
+    1500 fail 2      #  reply, now open         reply, now open
+    # 2500           #  now half-open           now half-open
+    2600 start 5     #  admitted                admitted
+    3700 ok 1        #  late reply, now closed  late reply
+    3800 fail 4      #  late reply              late reply
+    4000 ok 5        #  reply, now open         reply, now closed
+    4100 start 6     #  refused                 admitted
+
+    Of 6 calls, old admitted 5 and new admitted 6. They disagreed about 1.
+
+    """
+  check_replay("--min-results 2 --trials-to-close 1", input, printed)
+}
+
+test "a failure that the old breaker heard in time isn't shown as late" with scenarios {
+  input = """
+    0 start 1
+    100 ok 1
+    600 start 2
+    700 start 3
+    1200 fail 2
+    2300 fail 3
+    2800 start 4
+    3900 start 5
+    4400 fail 4
+    5500 fail 5
+    5700 start 6
+    """
+  printed = """
+    State timelines
+      ms  old        new        after
+       0  closed     closed
+    1200  open       open       call 2 failed
+    2200  half-open  half-open  a cool-down ended
+    2300  open       half-open  call 3 failed, late
+    3300  half-open  half-open  a cool-down ended
+    4400  half-open  open       call 4 failed
+    5400  half-open  half-open  a cool-down ended
+    5500  open       half-open  call 5 failed, late for new
+
+    # Disagreement 1: call 4 at 2800 ms
+    # Old refused it while open, and new admitted it while half-open.
+    # reduced trace  #  old                   new
+    0 start 1        #  admitted              admitted
+    100 ok 1         #  reply                 reply
+    600 start 2      #  admitted              admitted
+    700 start 3      #  admitted              admitted
+    1200 fail 2      #  reply, now open       reply, now open
+    # 2200           #  now half-open         now half-open
+    2300 fail 3      #  late reply, now open  late reply
+    2800 start 4     #  refused               admitted
+
+    # Disagreement 2: call 6 at 5700 ms
+    # Old refused it while open, and new admitted it while half-open.
+    # reduced trace  #  old                   new
+    0 start 1        #  admitted              admitted
+    100 ok 1         #  reply                 reply
+    600 start 2      #  admitted              admitted
+    700 start 3      #  admitted              admitted
+    1200 fail 2      #  reply, now open       reply, now open
+    # 2200           #  now half-open         now half-open
+    2300 fail 3      #  late reply, now open  late reply
+    2800 start 4     #  refused               admitted
+    # 3300           #  now half-open         -
+    3900 start 5     #  admitted              admitted
+    4400 fail 4      #  -                     reply, now open
+    # 5400           #  -                     now half-open
+    5500 fail 5      #  reply, now open       late reply
+    5700 start 6     #  refused               admitted
+
+    Of 6 calls, old admitted 4 and new admitted 6. They disagreed about 2.
+
+    """
+  check_replay("--min-results 2", input, printed)
 }
