@@ -9,6 +9,8 @@ for call in range(rate * seconds):
     second = at // 1000 % 30
     slow, fail = (.8, .2) if second == 10 else (.1, .9) if 11 <= second < 14 else (.02, .01)
     took = r.randint(1500, 5000) if r.random() < slow else r.randint(10, 150)
-    r.random()  # The recipe in REVIEWS.md draws here whether the reply is lost.
+    # This draw once chose whether a reply was lost. Dropping it would change every seed's log, and
+    # incidents.sh and the times in README.md rely on these very logs.
+    r.random()
     events += [(at, "start", call), (at + took, "fail" if r.random() < fail else "ok", call)]
 for event in sorted(events, key=lambda e: e[0]): print(*event)
