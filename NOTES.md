@@ -21,21 +21,14 @@
     so that these add up to the summary's number.
 
 ## Other rules
-- The required number of results guards only the step from closed to open. One failed trial reopens
-  a half-open breaker, and in the old one so does one late failure.
 - A trial still holds its place if the breaker reopens or closes before it replies. If it replies
   after the breaker has closed, and before it opens again, it's an ordinary result.
-- A closed breaker checks its window after every result, even a success. It opens when the window
-  has `--min-results` results and at least `--failure-percent` of them are failures.
-- Results expire from the window a whole bucket at a time. Closing empties it, and the trials that
-  closed the breaker aren't put in it.
+- The trials that close a breaker aren't put in its window.
 - A cool-down that ends at the time of an event ends before that event. A timeline stops at the
   trace's last event.
-- A breaker never sees the reply to a call that it refused. The report shows that as `-`.
-- A trace's times can't go past what Go's `time.Duration` holds, which is about 292 years. A trace
-  that does, or that isn't valid, is refused whole.
-- A trace's lines may end in LF, CR LF or CR, and a UTF-8 byte-order mark at its start is
-  skipped.
+- A trace is refused whole if a time in it is past what Go's `time.Duration` holds, which is about
+  292 years.
+- A trace's lines may end in LF, CR LF or CR, and a UTF-8 byte-order mark at its start is skipped.
 - `--overview` with `--from-zero` is refused by those two names, even if `--disagreement` is given too.
 - A made-up trace depends only on `--seed` and `--calls`, and not on the breakers' settings.
 - Counts and durations have thousands commas. Times, and the numbers that name calls, splits and

@@ -261,3 +261,11 @@ test "the audit sees a trial too many, a short cool-down and a refusal while clo
   expect audit(settings, steps, _ => Seen { part: :refused, state: :closed }, counts_late: true)
     == Set.of([Breach.refused_while_closed])
 }
+
+// README.md gives this as a limit of the program.
+test "the answer depends on where a trace's times fall among the buckets" {
+  events = traffic.make_up(3, traffic.default_calls)
+  later = events.map(event => event.later_by(50))
+  expect run(Settings {}, events).count(step => step.is_disagreement()) == 19
+  expect run(Settings {}, later).count(step => step.is_disagreement()) == 0
+}
