@@ -62,6 +62,7 @@ fn show(view: View, settings: Settings, events: [Event]) -> u8 {
   }
 
   steps = shadow.run(settings, events)
+  prove every step in steps { step.answers_only_starts() }
   if view.overview {
     views.print_overview(settings, steps)
   } else if view.disagreement is some(number) {
